@@ -1,0 +1,19 @@
+# Notes
+
+## Open questions about the spec
+- **Does "along full crease lines" allow tucks?** We read it as no. A fold takes every layer that
+  lies on one side of a crease, and lays it on the outside of the packet. The guest's sheet says so.
+- **What is a "plain accordion fold"?** We take it to be pleating the whole sheet one way, and then
+  pleating the strip that's left. The easy grade has those sheets and no others, so each size has
+  only eight easy sheets.
+- **How small is "a small grid"?** We allow 2 to 5 squares a side. Five by five is already a packet
+  of 25 layers.
+
+## Rules that must always hold
+1. If I follow the key, I end with one pile that reads 1, 2, 3 and so on from the top, with every
+   square in it.
+2. The key never asks me to pass paper through paper, or to tear it.
+3. A square has the same number on its front and its back.
+4. A sheet that a plain accordion solves is only ever graded easy.
+5. Each picture in the key shows what I have in my hands at that step.
+6. The same grade, size and seed give me the same puzzle again.
