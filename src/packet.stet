@@ -3,6 +3,7 @@
 // The packet sits in a lattice of columns, rows and levels. A fold is a half turn of the flap about
 // a hinge that runs just above or just below all of the paper, so it mirrors the flap in two of the
 // three directions. Folding spreads the levels out, and only their order within a pile matters.
+part physics
 
 pub type Side = Int where 2 <= it <= 5, "must be from 2 to 5"
 pub data Grid { columns: Side, rows: Side }
@@ -77,6 +78,19 @@ pub type Packet {
   levels: Span,
   pub readonly layers: List<Layer>,  // one for each square, in the flat sheet's reading order
 }
+  // No square is lost, repeated or left outside the packet.
+  claim @layers.size == @grid.columns * @grid.rows
+  claim every square, layer in @layers {
+    layer.column.home == square % @grid.columns and layer.row.home == square / @grid.columns
+  }
+  claim every layer in @layers { is_within(layer, @columns, @rows, @levels) }
+
+  // The paper isn't torn, and never meets or passes through itself.
+  claim every a in @layers, b in @layers { are_apart(a, b) }
+  claim every a in @layers, b in @layers { is_untorn(:across, a, b) and is_untorn(:down, a, b) }
+  claim every a in @layers, b in @layers, c in @layers, d in @layers {
+    not joints_cross(:across, a, b, c, d) and not joints_cross(:down, a, b, c, d)
+  }
 
 pub fn Packet.flat(grid: Grid) -> Packet {
   Packet {
