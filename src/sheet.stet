@@ -1,0 +1,78 @@
+// The numbers that are printed on a sheet.
+import ./packet { Fold, Grid, Packet }
+
+pub type Sheet {
+  pub readonly grid: Grid,
+  pub readonly numbers: List<Int>,  // in the front's reading order, like a packet's layers
+}
+  claim @numbers.size == @grid.columns * @grid.rows
+
+// Numbers the squares so that a finished packet reads 1, 2, 3 and so on from the top.
+pub fn numbered_by(packet: Packet) -> Sheet {
+  require packet.is_one_pile()
+
+  Sheet {
+    grid: packet.grid,
+    numbers: packet.layers.map(
+      layer => 1 + packet.layers.count(other => other.level > layer.level)
+    ),
+  }
+}
+
+pub type Face = front | back
+
+// The number that's seen at a column and a row of one face. The back is seen by turning the sheet
+// over from left to right.
+pub fn Sheet.number_at(self, face: Face, column: Int, row: Int) -> Int {
+  require 0 <= column < @grid.columns and 0 <= row < @grid.rows
+
+  front_column = match face {
+    :front => column
+    :back => @grid.columns - 1 - column
+  }
+
+  @numbers[row * @grid.columns + front_column]
+}
+
+// A square that's n columns from the left on the front is n from the right on the back.
+pub proof fn both_faces_agree(sheet: Sheet, from_left: Size, from_right: Size, row: Size) {
+  require from_left + 1 + from_right == sheet.grid.columns and row < sheet.grid.rows
+  claim sheet.number_at(:front, from_left, row) == sheet.number_at(:back, from_right, row)
+}
+
+// Whether `packet` is a single pile that reads 1, 2, 3 and so on from the top, to the last square.
+pub fn Sheet.is_in_order(self, packet: Packet) -> Bool {
+  if not packet.is_one_pile() { return false }
+  pile = packet.pile(packet.columns.start, packet.rows.start)
+  pile.map(square => @numbers[square]) == List.filled_by(@grid.squares(), above => above + 1)
+}
+
+// Whether making these folds on the flat sheet stacks every square in order.
+pub fn Sheet.is_solved_by(self, folds: [Fold]) -> Bool {
+  var packet = Packet.flat(@grid)
+  for fold in folds {
+    if not packet.can_fold(fold) { return false }
+    packet = packet.folded(fold)
+  }
+
+  @is_in_order(packet)
+}
+
+// Whether pleating the sheet one way and then the other solves it. That stacks the squares in the
+// order of a snake that starts in a corner, so the first row or column is done before the second.
+pub fn Sheet.is_accordion(self) -> Bool {
+  rows = @numbers.chunks(@grid.columns).map(row => copy row)
+  columns = List.filled_by(@grid.columns, column => rows.map(row => row[column]))
+  [rows, rows.reversed(), columns, columns.reversed()].any(lines => is_snake(lines))
+}
+
+// Whether the numbers count up along the first line, back along the second, and so on.
+fn is_snake(lines: [List<Int>]) -> Bool {
+  var path = List<Int>(), runs_backward = lines[0][0] != 1
+  for line in lines {
+    path.extend(if runs_backward { line.reversed() } else { line })
+    runs_backward = not runs_backward
+  }
+
+  path.is_sorted()
+}
