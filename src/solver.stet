@@ -1,0 +1,41 @@
+// Solves a sheet from its numbers alone, as a careful guest would.
+import ./packet { Fold, Packet }
+import ./sheet { Sheet }
+
+// How often the folds switch between the sheet's two directions.
+pub fn turns(folds: [Fold]) -> Int { folds.chunks_by(fold => fold.edge.axis).size - 1 }
+
+// A person would sooner keep to one direction, make few folds, and fold toward themselves.
+fn awkwardness(folds: [Fold]) -> (Int, Int, Int) {
+  (turns(folds), folds.size, folds.count(fold => fold.way == :behind))
+}
+
+// Layers that touch are never parted again, so every pile has to count up or down in ones.
+fn looks_right(sheet: Sheet, packet: Packet) -> Bool {
+  for pile in packet.piles() {
+    for i in 1..pile.size {
+      if (sheet.numbers[pile[i]] - sheet.numbers[pile[i - 1]]).abs() != 1 { return false }
+    }
+  }
+
+  true
+}
+
+// Every way to finish `packet` in order.
+fn solutions(sheet: Sheet, packet: Packet) -> List<List<Fold>> {
+  if sheet.is_in_order(packet) { return [[]] }
+
+  var found = List<List<Fold>>()
+  for fold in packet.possible_folds() {
+    next = packet.folded(fold)
+    if not looks_right(sheet, next) { continue }
+    for rest in solutions(sheet, next) { found.push([fold] + rest) }
+  }
+
+  found
+}
+
+// The least awkward way to solve the sheet, or none if there's no way.
+pub fn plainest_solution(sheet: Sheet) -> List<Fold>? {
+  solutions(sheet, Packet.flat(sheet.grid)).min_by(folds => awkwardness(folds))
+}
