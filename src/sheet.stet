@@ -76,3 +76,16 @@ fn is_snake(lines: [List<Int>]) -> Bool {
 
   path.is_sorted()
 }
+
+// How many numbers aren't beside the next one on the flat sheet. An accordion has none.
+pub fn Sheet.jumps(self) -> Int {
+  var count = 0
+  for square, number in @numbers {
+    next = @numbers.find(number + 1) else continue
+    columns_apart = (square % @grid.columns - next % @grid.columns).abs()
+    rows_apart = (square / @grid.columns - next / @grid.columns).abs()
+    if columns_apart + rows_apart > 1 { count += 1 }
+  }
+
+  count
+}

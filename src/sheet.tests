@@ -32,3 +32,10 @@ test "there are eight accordion sheets of each size, and each is recognized" {
   expect accordions.size == 8
   for numbers in accordions { expect Sheet { grid, numbers }.is_accordion() }
 }
+
+test "a jump is a number that isn't beside the next, and a row's end isn't beside the next row" {
+  grid = Grid { columns: 3, rows: 2 }
+  expect Sheet { grid, numbers: [1, 2, 3, 6, 5, 4] }.jumps() == 0
+  expect Sheet { grid, numbers: [1, 2, 3, 4, 5, 6] }.jumps() == 1
+  expect example().jumps() == 1
+}

@@ -1,0 +1,56 @@
+// Grades sheets, and picks one that's surprising for its grade.
+import random
+import ./explore
+import ./packet { Fold, Grid }
+import ./sheet { Sheet }
+import ./solver
+
+pub table Grade | usual_grid: Grid {
+  easy          | Grid { columns: 3, rows: 3 }
+  medium        | Grid { columns: 3, rows: 4 }
+  hard          | Grid { columns: 4, rows: 4 }
+}
+
+// A sheet is hard if even its plainest solution changes direction this often.
+const hard_turns = 3
+
+// Taking the best of a few keeps the puzzles surprising, while different seeds still differ.
+const shortlist_size = 8
+
+pub type Puzzle {
+  pub readonly grade: Grade,
+  pub readonly seed: Int,
+  pub readonly sheet: Sheet,
+  pub readonly key: List<Fold>,
+}
+  claim @sheet.is_solved_by(@key)
+  claim @sheet.is_accordion() == (@grade == :easy)
+
+// Makes a puzzle of the sheet, if it's of this grade.
+fn puzzle_from(sheet: Sheet, grade: Grade, seed: Int) -> Puzzle? {
+  if sheet.is_accordion() != (grade == :easy) { return none }
+
+  key = solver.plainest_solution(sheet)
+    else panic("a sheet that was made by folding has a solution")
+  if not sheet.is_solved_by(key) { panic("the solver's folds put the sheet in order") }
+  if (solver.turns(key) >= hard_turns) != (grade == :hard) { return none }
+
+  Puzzle { grade, seed, sheet, key }
+}
+
+// Changes of direction make the folds unexpected, and scattered numbers hide them.
+fn Puzzle.surprise(self) -> Int { solver.turns(@key) + @sheet.jumps() }
+
+// Returns none if the grid is too small to have a sheet of this grade.
+pub fn make(grade: Grade, grid: Grid, seed: Int) -> Puzzle? {
+  var sheets = explore.solvable_sheets(grid), rng = random.new(seed)
+  rng.shuffle(edit sheets)
+
+  var shortlist = List<Puzzle>()
+  for sheet in sheets {
+    if puzzle_from(sheet, grade, seed) is some(puzzle) { shortlist.push(puzzle) }
+    if shortlist.size == shortlist_size { break }
+  }
+
+  shortlist.max_by(puzzle => puzzle.surprise())
+}
