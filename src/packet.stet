@@ -5,10 +5,23 @@
 // three directions. Folding spreads the levels out, and only their order within a pile matters.
 part physics
 
-pub type Side = Int where 2 <= it <= 5, "must be from 2 to 5"
+pub type Side = Int where 2 <= it <= 5
 pub data Grid { columns: Side, rows: Side }
 
 pub fn Grid.squares(self) -> Size { @columns * @rows }
+
+pub Grid is Shown {
+  fn text(self) -> Text { "{@columns}x{@rows}" }
+}
+
+pub Grid is FromText {
+  misfit = "must be COLUMNSxROWS, such as 3x4, with each from 2 to 5"
+
+  fn read(text: Str) -> Grid? {
+    (columns, some(rows)) = text.cut('x') else return none
+    Grid { columns: try Side.of(try columns.to_int()), rows: try Side.of(try rows.to_int()) }
+  }
+}
 
 pub type Axis = across | down
 

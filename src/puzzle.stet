@@ -26,6 +26,9 @@ pub type Puzzle {
   claim @sheet.is_solved_by(@key)
   claim @sheet.is_accordion() == (@grade == :easy)
 
+// All that's needed to make the puzzle again, and to match a sheet with its key.
+pub fn Puzzle.label(self) -> Text { "{@grade.name} · {@sheet.grid} · seed {@seed}" }
+
 // Makes a puzzle of the sheet, if it's of this grade.
 fn puzzle_from(sheet: Sheet, grade: Grade, seed: Int) -> Puzzle? {
   if sheet.is_accordion() != (grade == :easy) { return none }
