@@ -38,6 +38,9 @@ pub fn page(paper: Paper, title: Str, parts: [Html]) -> Text {
     """
 }
 
+// Names a part of a page, for anyone who edits or checks the file.
+pub fn group(name: Str, parts: [Html]) -> Html { "<g class=\"{name}\">\n{parts}</g>\n" }
+
 // One line of text, centered on `at.x`, with its baseline at `at.y`.
 pub fn label(at: Point, size: Int, text: Str, color: Str = ink) -> Html {
   "<text x=\"{at.x}\" y=\"{at.y}\" font-size=\"{size}\" fill=\"{color}\">{text}</text>\n"

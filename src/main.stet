@@ -2,11 +2,12 @@
 import cli
 import io
 import ./drawing { Paper }
+import ./key_page
 import ./packet { Grid }
 import ./puzzle { Grade, Puzzle }
 import ./sheet_page
 
-// Makes a sheet of numbered squares to fold into order, and saves it in FOLDER as SVG.
+// Makes a sheet of numbered squares to fold into order, and saves it and its key in FOLDER as SVG.
 data Options {
   folder: cli.File,
   grade: Grade = :medium,  // an accordion fold solves only the easy sheets
@@ -28,6 +29,7 @@ fn save_pages(made: Puzzle, paper: Paper, folder: Path) {
   pages = [
     ("front", sheet_page.draw(made, :front, paper)),
     ("back", sheet_page.draw(made, :back, paper)),
+    ("key", key_page.draw(made, paper)),
   ]
 
   io.make_folders(folder)

@@ -10,9 +10,10 @@ test "saves the pages of the puzzle that the options name" with scenarios {
   name = "hard-4x3-5-letter"
   with_tool(() => {
     expect run_command("party/games --grade hard --size 4x3 --seed 5 --paper letter")
-      == CommandResult { stdout: "{name}-front.svg\n{name}-back.svg\n" }
+      == CommandResult { stdout: "{name}-front.svg\n{name}-back.svg\n{name}-key.svg\n" }
     expect read_file("party/games/{name}-front.svg") == sheet_page.draw(made, :front, :letter)
     expect read_file("party/games/{name}-back.svg") == sheet_page.draw(made, :back, :letter)
+    expect read_file("party/games/{name}-key.svg") == key_page.draw(made, :letter)
   })
 }
 

@@ -1,0 +1,118 @@
+// Draws the host's key: a panel for each fold, and then the finished pile.
+import markup
+import ./drawing { Paper, Point, content_width, faint_ink, group, heading, label, rectangle }
+import ./fold_picture
+import ./packet { Fold, Packet }
+import ./puzzle { Puzzle }
+import ./sheet { Sheet }
+
+const panels_top = 400
+const pile_room = 370  // below the panels
+const panel_rows = 3
+const gap = 24
+
+// A caption has room for this many pairs of numbers.
+const pairs_shown = 3
+
+data Panel { corner: Point, width: Int, height: Int }
+
+pub fn draw(puzzle: Puzzle, paper: Paper) -> Text {
+  columns = max(puzzle.key.size.ceil_div(panel_rows), 2)
+  width = content_width / columns
+  height = (paper.height - panels_top - pile_room) / panel_rows
+
+  var parts = introduction(puzzle), packet = Packet.flat(puzzle.sheet.grid)
+  for index, fold in puzzle.key {
+    corner = Point {
+      x: (gap - content_width) / 2 + index % columns * width,
+      y: panels_top + index / columns * height,
+    }
+
+    panel = Panel { corner, width: width - gap, height: height - gap }
+    parts.push(group("step", panel.draw(index + 1, puzzle.sheet, packet, fold)))
+    packet = packet.folded(fold)
+  }
+
+  pile_top = panels_top + puzzle.key.size.ceil_div(columns) * height
+  parts.push(group("pile", finished_pile(puzzle.sheet, packet, pile_top)))
+  drawing.page(paper, "Fold the Pages in Order: key", parts)
+}
+
+fn introduction(puzzle: Puzzle) -> List<Html> {
+  [
+    heading(Point { x: 0, y: 180 }, 72, "Fold the Pages in Order: the key"),
+    label(Point { x: 0, y: 240 }, 34, puzzle.label(), faint_ink),
+    label(
+      Point { x: 0, y: 310 },
+      34,
+      "Start with the white front facing you, and never turn the packet over. The back is yellow.",
+    ),
+    label(
+      Point { x: 0, y: 358 },
+      34,
+      "The red flap moves, with all of its layers: forward on top of the rest, or behind it.",
+    ),
+  ]
+}
+
+fn Panel.draw(self, step: Int, sheet: Sheet, packet: Packet, fold: Fold) -> List<Html> {
+  bottom = @corner.moved(@width / 2, @height)
+  frame: List<Html> = [
+    rectangle(@corner, @width, @height, "none", outline: "#c9cedb"),
+    heading(@corner.moved(46, 70), 56, "{step}"),
+    label(bottom.moved(0, -74), 33, instruction(fold)),
+    label(bottom.moved(0, -28), 27, contacts(sheet, packet, fold), faint_ink),
+  ]
+
+  caption_room = 150
+  top = fold_picture.arrow_room + 24
+  room = min(@height - top - caption_room, @width - 2 * top)
+  center = @corner.moved(@width / 2, (top + @height - caption_room) / 2)
+  frame
+    + fold_picture.side_view(@corner.moved(@width - 76, 40), fold.way)
+    + fold_picture.draw(sheet, packet, fold, center, room)
+}
+
+fn instruction(fold: Fold) -> Text {
+  strip = match fold.edge.axis {
+    :across => "column"
+    :down => "row"
+  }
+
+  flap = if fold.depth == 1 { "{strip}" } else { "{fold.depth} {strip}s" }
+  "Fold the {fold.edge.name} {flap} {fold.way.name}."
+}
+
+// Names numbers that the fold presses together, so that a slip is noticed at once.
+fn contacts(sheet: Sheet, before: Packet, fold: Fold) -> Text {
+  cells = before.layers.map(layer => (layer.column.at, layer.row.at))
+  var lower_numbers = List<Int>()
+  for pile in before.folded(fold).piles() {
+    for i in 1..pile.size {
+      if cells[pile[i - 1]] == cells[pile[i]] { continue }
+      lower_numbers.push(min(sheet.numbers[pile[i - 1]], sheet.numbers[pile[i]]))
+    }
+  }
+
+  lower_numbers.sort()
+  pairs = lower_numbers.first_items(pairs_shown).map(number => "{number} meets {number + 1}")
+  pairs.join(", ") + if lower_numbers.size > pairs_shown { " …" } else { "" }
+}
+
+fn finished_pile(sheet: Sheet, packet: Packet, top: Int) -> List<Html> {
+  pile = packet.pile(packet.columns.start, packet.rows.start)
+  pitch = min((content_width - gap) / pile.size, 140)
+  space = 8
+  var parts: List<Html> = [
+    label(Point { x: 0, y: top + 56 }, 36, "Done! From the top down, this is how each page lies."),
+  ]
+
+  for above, square in pile {
+    corner = Point { x: (space - pitch * pile.size) / 2 + above * pitch, y: top + 90 }
+    parts.append(
+      fold_picture.square(corner, pitch - space, packet.layers[square], sheet.numbers[square])
+    )
+  }
+
+  parts
+}
