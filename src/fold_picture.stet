@@ -23,11 +23,18 @@ pub fn square(corner: Point, side: Int, layer: Layer, number: Int) -> List<Html>
   ]
 }
 
-// The packet fits in a square around `center` with sides of length `room`.
-pub fn draw(sheet: Sheet, packet: Packet, fold: Fold, center: Point, room: Int) -> List<Html> {
+// The packet fits in `width` by `height` around `center`, and its arrow goes outside that.
+pub fn draw(
+  sheet: Sheet,
+  packet: Packet,
+  fold: Fold,
+  center: Point,
+  width: Int,
+  height: Int,
+) -> List<Html> {
   columns = packet.columns.size()
   rows = packet.rows.size()
-  side = min(room / max(columns, rows), largest_side)
+  side = min(min(width / columns, height / rows), largest_side)
   corner = center.moved(-columns * side / 2, -rows * side / 2)
 
   var parts = List<Html>()

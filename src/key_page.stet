@@ -66,11 +66,10 @@ fn Panel.draw(self, step: Int, sheet: Sheet, packet: Packet, fold: Fold) -> List
 
   caption_room = 150
   top = fold_picture.arrow_room + 24
-  room = min(@height - top - caption_room, @width - 2 * top)
   center = @corner.moved(@width / 2, (top + @height - caption_room) / 2)
   frame
     + fold_picture.side_view(@corner.moved(@width - 76, 40), fold.way)
-    + fold_picture.draw(sheet, packet, fold, center, room)
+    + fold_picture.draw(sheet, packet, fold, center, @width - 2 * top, @height - top - caption_room)
 }
 
 fn instruction(fold: Fold) -> Text {
