@@ -46,7 +46,7 @@ fn main() -> u8 {
   seed = options.seed else Random.below(chosen_seeds)
   made = puzzle.make(options.grade, grid, seed) else return io.report(
     2,
-    "fold-pages: no {grid} sheet is {options.grade.name}; try a larger --size",
+    "fold-pages: no {grid} sheet is {options.grade.name}; try 3x3 or larger",
   )
 
   save_pages(made, options.paper, options.folder.path()) catch e {

@@ -40,7 +40,7 @@ test "says when there's no such puzzle, or nowhere to save it" with scenarios {
   with_tool(() => {
     expect run_command("out --grade hard --size 2x4") == CommandResult {
       exit_code: 2,
-      stderr: "fold-pages: no 2x4 sheet is hard; try a larger --size\n",
+      stderr: "fold-pages: no 2x4 sheet is hard; try 3x3 or larger\n",
     }
 
     expect run_command("taken --grade easy")
