@@ -17,3 +17,13 @@
 4. A sheet that a plain accordion solves is only ever graded easy.
 5. Each picture in the key shows what I have in my hands at that step.
 6. The same grade, size and seed give me the same puzzle again.
+
+## Other rules that a user would notice
+- The seed draws eight sheets of the grade, and the most surprising is used. Surprise is the number
+  of switches between columns and rows, plus the numbers that aren't beside their successor.
+- A sheet may have several solutions. The key shows the one with the fewest switches, then the fewest
+  folds, and then the fewest folds behind.
+- The key never moves the larger part of the packet, and ends with 1 on top, which may be upside down.
+- A run replaces only the files of the same puzzle on the same paper, so a folder can hold many.
+- A bad option, or a size that has no sheet of the grade, exits with 2 and writes nothing. A file
+  that can't be saved exits with 1.
