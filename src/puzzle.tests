@@ -1,3 +1,4 @@
+import ./packet { Side }
 import ./paper_model
 
 fn made(grade: Grade, grid: Grid, seed: Int) -> Puzzle {
@@ -15,6 +16,20 @@ test "following the key with the plain model stacks the squares in order" {
   for fold in puzzle.key { paper = paper.folded(fold) }
   expect paper.numbering() == puzzle.sheet.numbers
   expect paper_model.accordion_numberings(grid).has(puzzle.sheet.numbers) == (grade == :easy)
+}
+
+// The key's switches, its folds and its folds behind.
+fn key_counts(grade: Grade, columns: Side, rows: Side, seed: Int) -> (Int, Int, Int) {
+  key = made(grade, Grid { columns, rows }, seed).key
+  (solver.turns(key), key.size, key.count(fold => fold.way == :behind))
+}
+
+test key_counts {
+  :hard, 4, 4, 1   => (3, 6, 1)
+  :medium, 3, 4, 1 => (2, 5, 1)
+  :easy, 2, 2, 4   => (1, 2, 0)
+  :hard, 4, 5, 1   => (5, 7, 1)
+  :easy, 3, 3, 1   => (1, 4, 2)
 }
 
 // The counts were worked out by a separate program.
