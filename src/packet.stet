@@ -137,6 +137,8 @@ pub fn Packet.can_fold(self, fold: Fold) -> Bool { 2 * fold.depth <= @span(fold.
 
 // Each crease, folded each way. A fold in half is listed only from the left or the top.
 pub fn Packet.possible_folds(self) -> List<Fold> {
+  claim every fold: Fold { result.has(fold) == @can_fold(fold) }
+
   var folds = List<Fold>()
   for edge in Edge.all {
     size = @span(edge.axis).size()

@@ -24,6 +24,7 @@ pub type Puzzle {
   pub readonly key: List<Fold>,
 }
   claim @sheet.is_solved_by(@key)
+  claim solver.is_plainest(@sheet, @key)
   claim @sheet.is_accordion() == (@grade == :easy)
 
 // All that's needed to make the puzzle again, and to match a sheet with its key.

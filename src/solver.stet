@@ -10,6 +10,14 @@ fn awkwardness(folds: [Fold]) -> (Int, Int, Int) {
   (turns(folds), folds.size, folds.count(fold => fold.way == :behind))
 }
 
+// Whether no solution is plainer than `key`. That's of all the folds that a person could make, and
+// not just those that the search tries.
+pub spec fn is_plainest(sheet: Sheet, key: [Fold]) -> Bool {
+  every other: List<Fold> {
+    if sheet.is_solved_by(other) { awkwardness(key) <= awkwardness(other) }
+  }
+}
+
 // Layers that touch are never parted again, so every pile has to count up or down in ones.
 fn looks_right(sheet: Sheet, packet: Packet) -> Bool {
   for pile in packet.piles() {
@@ -37,5 +45,7 @@ fn solutions(sheet: Sheet, packet: Packet) -> List<List<Fold>> {
 
 // The least awkward way to solve the sheet, or none if there's no way.
 pub fn plainest_solution(sheet: Sheet) -> List<Fold>? {
+  claim if result is some(key) { is_plainest(sheet, key) }
+
   solutions(sheet, Packet.flat(sheet.grid)).min_by(folds => awkwardness(folds))
 }

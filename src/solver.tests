@@ -11,16 +11,18 @@ fn count_turns(folds: [Fold]) -> Int {
   count
 }
 
-test "solves every sheet, with no more turns or folds than the plain model needs" {
-  (columns, rows) = each((2, 2), (4, 2), (2, 5), (3, 3))
+fn effort(folds: [Fold]) -> (Int, Int, Int) {
+  (count_turns(folds), folds.size, folds.count(fold => fold.way != :forward))
+}
+
+test "solves every sheet, and the plain model finds no plainer way" {
+  (columns, rows) = each((2, 2), (4, 2), (2, 4), (2, 5), (3, 3), (4, 3))
   grid = Grid { columns, rows }
   endings = paper_model.flat(grid).every_ending().group_by(((_, numbers)) => numbers)
   for sheet in explore.solvable_sheets(grid) {
     solution = plainest_solution(sheet) else panic("no solution")
     routes = (endings.get(sheet.numbers) else panic("not in the model")).map(((folds, _)) => folds)
     expect routes.has(solution)
-    expect routes.all(route => {
-      (count_turns(solution), solution.size) <= (count_turns(route), route.size)
-    })
+    expect routes.map(route => effort(route)).min() == effort(solution)
   }
 }
