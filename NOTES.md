@@ -16,14 +16,18 @@
 3. A square has the same number on its front and its back.
 4. A sheet that a plain accordion solves is only ever graded easy.
 5. Each picture in the key shows what I have in my hands at that step.
-6. The same grade, size and seed give me the same puzzle again.
+6. The same grade, size and seed give me the same puzzle again. Its front and back are the same in
+   every version, so a new key fits sheets that I've already printed.
+7. No solution is plainer than my key: by switches between columns and rows, then folds, then folds
+   behind. That's of all the solutions that start from the front, end with 1 on top, never turn the
+   packet over and never move more than half of it.
 
 ## Other rules that a user would notice
 - The seed draws eight sheets of the grade, and the most surprising is used. Surprise is the number
   of switches between columns and rows, plus the numbers that aren't beside their successor.
-- A sheet may have several solutions. The key shows the one with the fewest switches, then the fewest
-  folds, and then the fewest folds behind.
-- The key never moves the larger part of the packet, and ends with 1 on top, which may be upside down.
+- Where several solutions are equally plain, the key shows the same one on each run.
+- The key never moves more than half of the packet's columns or rows, however thick they are. A fold
+  in half may move either half. The key ends with 1 on top, which may be upside down.
 - A run replaces only the files of the same puzzle on the same paper, so a folder can hold many.
 - A bad option, or a size that has no sheet of the grade, exits with 2 and writes nothing. A file
   that can't be saved exits with 1.

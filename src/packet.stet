@@ -40,6 +40,11 @@ pub type Depth = Int where 1 <= it <= 2
 // Turns the `depth` columns or rows that are nearest to `edge`, with all of their layers.
 pub data Fold { edge: Edge, depth: Depth, way: Way }
 
+// This order decides which sheet a seed gives, so it mustn't change.
+const all_folds: List<Fold> = Edge.all.flat_map(edge => {
+  [1, 2].flat_map(depth => Way.all.map(way => Fold { edge, depth, way }))
+})
+
 // The cells from `start` up to, but not including, `end`. Line n runs just before cell n.
 pub data Span { start: Int, end: Int }
 
@@ -135,20 +140,11 @@ pub fn Packet.is_one_pile(self) -> Bool { @columns.size() == 1 and @rows.size() 
 // The flap is never the larger part. Folding that would give the same packet, turned over.
 pub fn Packet.can_fold(self, fold: Fold) -> Bool { 2 * fold.depth <= @span(fold.edge.axis).size() }
 
-// Each crease, folded each way. A fold in half is listed only from the left or the top.
+// A fold in half is listed from both edges, since they leave the packet different ways up.
 pub fn Packet.possible_folds(self) -> List<Fold> {
   claim every fold: Fold { result.has(fold) == @can_fold(fold) }
 
-  var folds = List<Fold>()
-  for edge in Edge.all {
-    size = @span(edge.axis).size()
-    deepest = if edge.is_start { size / 2 } else { (size - 1) / 2 }
-    for depth in 1..=deepest {
-      for way in Way.all { folds.push(Fold { edge, depth, way }) }
-    }
-  }
-
-  folds
+  all_folds.filter(fold => @can_fold(fold))
 }
 
 // The line of the lattice that `fold` creases.

@@ -28,11 +28,11 @@ test "a fold forward lands on top, and a fold behind lands underneath" {
   expect done.possible_folds().is_empty()
 }
 
-test "every crease is offered once each way" (grid: Grid) {
+test "every crease is offered each way, and a fold in half from both edges" (grid: Grid) {
   flat = Packet.flat(grid)
   creases = flat.possible_folds().map(fold => (fold.edge.axis, flat.crease(fold), fold.way))
-  expect creases.size == 2 * (grid.columns - 1 + grid.rows - 1)
-  expect Set.of(creases).size == creases.size
+  expect Set.of(creases).size == 2 * (grid.columns - 1 + grid.rows - 1)
+  expect flat.possible_folds() == paper_model.flat(grid).every_fold()
 }
 
 test "the order and facing of every layer match the plain model" (grid: Grid, folds: List<Fold>) {
