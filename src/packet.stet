@@ -3,7 +3,7 @@
 // The packet sits in a lattice of columns, rows and levels. A fold is a half turn of the flap about
 // a hinge that runs just above or just below all of the paper, so it mirrors the flap in two of the
 // three directions. Folding spreads the levels out, and only their order within a pile matters.
-part physics
+part physics, contact
 
 pub type Side = Int where 2 <= it <= 5
 pub data Grid { columns: Side, rows: Side }
@@ -176,8 +176,19 @@ pub fn Packet.folded(self, fold: Fold) -> Packet {
 
 // The squares that lie in one cell, from the top down, as positions in `layers`.
 pub fn Packet.pile(self, column: Int, row: Int) -> List<Int> {
+  claim @is_pile(result, column, row)
+
   var squares = List<Int>()
   for square, layer in @layers {
+    invariant every other in squares { 0 <= other < square and is_at(@layers[other], column, row) }
+    invariant every other in 0..square {
+      if is_at(@layers[other], column, row) { squares.has(other) }
+    }
+
+    invariant every i in 0..squares.size, j in 0..squares.size {
+      if i != j { @layers[squares[i]].level != @layers[squares[j]].level }
+    }
+
     if layer.column.at == column and layer.row.at == row { squares.push(square) }
   }
 
@@ -187,6 +198,8 @@ pub fn Packet.pile(self, column: Int, row: Int) -> List<Int> {
 
 // Every pile, in reading order.
 pub fn Packet.piles(self) -> List<List<Int>> {
+  claim every pile in result { @is_stacked(pile) }
+
   var piles = List<List<Int>>()
   for row in @rows.start..@rows.end {
     for column in @columns.start..@columns.end { piles.push(@pile(column, row)) }

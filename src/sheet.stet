@@ -1,5 +1,5 @@
 // The numbers that are printed on a sheet.
-import ./packet { Fold, Grid, Packet }
+import ./packet { Fold, Grid, Packet, touching_are_neighbors }
 
 pub type Sheet {
   pub readonly grid: Grid,
@@ -40,17 +40,43 @@ pub proof fn both_faces_agree(sheet: Sheet, from_left: Size, from_right: Size, r
   claim sheet.number_at(:front, from_left, row) == sheet.number_at(:back, from_right, row)
 }
 
+// Whether every two squares that touch have numbers that are one apart.
+pub spec fn Sheet.touches_in_sequence(self, packet: Packet) -> Bool {
+  every upper, a in @numbers, lower, b in @numbers {
+    if packet.lies_on(upper, lower) { a == b + 1 or b == a + 1 }
+  }
+}
+
 // Whether `packet` is a single pile that reads 1, 2, 3 and so on from the top, to the last square.
 pub fn Sheet.is_in_order(self, packet: Packet) -> Bool {
+  claim if result { packet.is_one_pile() and @touches_in_sequence(packet) }
+
   if not packet.is_one_pile() { return false }
   pile = packet.pile(packet.columns.start, packet.rows.start)
+  proof touching_are_neighbors(packet, pile)
   pile.map(square => @numbers[square]) == List.filled_by(@grid.squares(), above => above + 1)
+}
+
+// Whether these folds take `packet` the rest of the way. A recursive spec has to say that the code
+// that it calls returns.
+pub spec fn Sheet.is_finished_by(self, packet: Packet, folds: [Fold]) -> Bool {
+  decreases folds.size
+
+  fold = folds.first() else return @is_in_order(packet) returns _ and @is_in_order(packet)
+  packet.can_fold(fold) returns _
+    and packet.can_fold(fold)
+    and packet.folded(fold) returns _
+    and @is_finished_by(packet.folded(fold), folds[1..])
 }
 
 // Whether making these folds on the flat sheet stacks every square in order.
 pub fn Sheet.is_solved_by(self, folds: [Fold]) -> Bool {
+  claim result == @is_finished_by(Packet.flat(@grid), folds)
+
   var packet = Packet.flat(@grid)
-  for fold in folds {
+  for at, fold in folds {
+    invariant @is_finished_by(packet, folds[at..]) == @is_finished_by(Packet.flat(@grid), folds)
+
     if not packet.can_fold(fold) { return false }
     packet = packet.folded(fold)
   }

@@ -1,5 +1,5 @@
 // Solves a sheet from its numbers alone, as a careful guest would.
-import ./packet { Fold, Packet }
+import ./packet { Fold, Packet, fold_keeps_contacts }
 import ./sheet { Sheet }
 
 // How often the folds switch between the sheet's two directions.
@@ -20,6 +20,17 @@ pub spec fn is_plainest(sheet: Sheet, key: [Fold]) -> Bool {
 
 // Layers that touch are never parted again, so every pile has to count up or down in ones.
 fn looks_right(sheet: Sheet, packet: Packet) -> Bool {
+  // So the search loses no solution by giving up on a packet.
+  claim every folds: List<Fold> {
+    if sheet.is_finished_by(packet, folds) { result }
+  }
+
+  prove every folds: List<Fold> {
+    if sheet.is_finished_by(packet, folds) { sheet.touches_in_sequence(packet) }
+  } by {
+    solvable_touches_in_sequence(sheet, packet, folds)
+  }
+
   for pile in packet.piles() {
     for i in 1..pile.size {
       if (sheet.numbers[pile[i]] - sheet.numbers[pile[i - 1]]).abs() != 1 { return false }
@@ -27,6 +38,17 @@ fn looks_right(sheet: Sheet, packet: Packet) -> Bool {
   }
 
   true
+}
+
+proof fn solvable_touches_in_sequence(sheet: Sheet, packet: Packet, folds: [Fold]) {
+  require sheet.is_finished_by(packet, folds)
+  claim sheet.touches_in_sequence(packet)
+  decreases folds.size
+
+  if folds.first() is some(fold) {
+    solvable_touches_in_sequence(sheet, packet.folded(fold), folds[1..])
+    fold_keeps_contacts(packet, fold)
+  }
 }
 
 // Every way to finish `packet` in order.
