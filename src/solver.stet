@@ -53,13 +53,30 @@ proof fn solvable_touches_in_sequence(sheet: Sheet, packet: Packet, folds: [Fold
 
 // Every way to finish `packet` in order.
 fn solutions(sheet: Sheet, packet: Packet) -> List<List<Fold>> {
+  claim every folds: List<Fold> {
+    if sheet.is_finished_by(packet, folds) { result.has(folds) }
+  }
+
   if sheet.is_in_order(packet) { return [[]] }
 
   var found = List<List<Fold>>()
-  for fold in packet.possible_folds() {
+  choices = packet.possible_folds()
+  for tried, fold in choices {
+    invariant every folds: List<Fold> {
+      if sheet.is_finished_by(packet, folds) {
+        folds.size > 0 and if choices[..tried].has(folds[0]) { found.has(folds) }
+      }
+    }
+
     next = packet.folded(fold)
+    prove every folds: List<Fold> {
+      if sheet.is_finished_by(packet, folds) and folds[0] == fold {
+        sheet.is_finished_by(next, folds[1..]) and folds == [fold] + folds[1..]
+      }
+    }
+
     if not looks_right(sheet, next) { continue }
-    for rest in solutions(sheet, next) { found.push([fold] + rest) }
+    found.append(solutions(sheet, next).map(rest => [fold] + rest))
   }
 
   found
