@@ -11,7 +11,11 @@ pub fn solvable_sheets(grid: Grid) -> List<Sheet> {
 }
 
 fn add_sheets(packet: Packet, edit found: Set<Sheet>) {
-  if packet.is_one_pile() { _ = found.add(sheet.numbered_by(packet)) }
+  if packet.is_one_pile() {
+    _ = found.add(sheet.numbered_by(packet))
+    return
+  }
+
   for fold in packet.possible_folds() {
     if not is_redundant(packet, fold) { add_sheets(packet.folded(fold), edit found) }
   }
