@@ -17,6 +17,23 @@ test "saves the pages of the puzzle that the options name" with scenarios {
   })
 }
 
+test "the saved key says to fold behind only as often as it has to" with scenarios {
+  (options, name, behind) = each(
+    ("--grade hard --size 4x4 --seed 1", "hard-4x4-1-a4", 1),
+    ("--grade medium --size 3x4 --seed 1", "medium-3x4-1-a4", 1),
+    ("--grade easy --size 2x2 --seed 4", "easy-2x2-4-a4", 0),
+    ("--grade hard --size 4x5 --seed 1 --paper letter", "hard-4x5-1-letter", 1),
+    ("--grade easy --size 3x3 --seed 1", "easy-3x3-1-a4", 2),
+  )
+
+  with_tool(() => {
+    expect run_command("party {options}")
+      == CommandResult { stdout: "{name}-front.svg\n{name}-back.svg\n{name}-key.svg\n" }
+    key = read_file("party/{name}-key.svg") else panic("no key")
+    expect key.count(" behind.<") == behind
+  })
+}
+
 test "a seed that the command chose makes the same puzzle again" with scenarios {
   with_tool(() => {
     first = run_command("first")
