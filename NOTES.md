@@ -1,13 +1,7 @@
 # Notes
 
 ## Open questions about the spec
-- **Does "along full crease lines" allow tucks?** We read it as no. A fold takes every layer that
-  lies on one side of a crease, and lays it on the outside of the packet. The guest's sheet says so.
-- **What is a "plain accordion fold"?** We take it to be pleating the whole sheet one way, and then
-  pleating the strip that's left. The easy grade has those sheets and no others, so each size has
-  only eight easy sheets.
-- **How small is "a small grid"?** We allow 2 to 5 squares a side. Five by five is already a packet
-  of 25 layers.
+None.
 
 ## Rules that must always hold
 1. If I follow the key, I end with one pile that reads 1, 2, 3 and so on from the top, with every
@@ -23,6 +17,10 @@
    packet over and never move more than half of it.
 
 ## Other rules that a user would notice
+- There are no tucks. A fold takes every layer that lies on one side of a crease, and lays it on the
+  outside of the packet. The guest's sheet says so.
+- The easy sheets are exactly those that are solved by pleating the whole sheet one way, and then
+  pleating the strip that's left. So each size has only eight.
 - The seed draws eight sheets of the grade, and the most surprising is used. Surprise is the number
   of switches between columns and rows, plus the numbers that aren't beside their successor.
 - Where several solutions are equally plain, the key shows the same one on each run.

@@ -31,6 +31,10 @@ the key to yourself.
   is a half turn of the whole flap around the outside, and has no claim of its own.
 - The number that's looked up for a square's back is the one on its front. That the two are drawn
   behind each other is only tested.
+- No solution is plainer than the key: none has fewer switches between columns and rows, or as many
+  and fewer folds, or as many of both and fewer folds behind. That's of all the solutions that start
+  from the front, end with 1 on top, never turn the packet over and never move more than half of it.
+  The proof shares the program's way of folding and of counting those three, which are only tested.
 
 **Checked on every run,** and it's proved that no puzzle skips these checks:
 - The key's folds end in one pile that has every square in numerical order.
@@ -39,7 +43,9 @@ the key to yourself.
 **Only tested,** mostly against a separate, plain model of paper:
 - Folds put the layers in the same order and facing as the model does.
 - The search finds every sheet that can be solved, the snakes are just the sheets that pleating
-  solves, and no solution has fewer switches than the key. These are tried in full on small grids.
+  solves, and the model finds no plainer solution than the key by its own count. These are tried in
+  full on small grids.
 - The key's printed words solve the printed sheet, and its pictures show the right numbers, sides
   and flap at each step.
-- The same options and seed make the same files.
+- The same options and seed make the same files. For one seed of each grade and size, the front's
+  numbers are compared with a record of them, so that new keys go on fitting printed sheets.
