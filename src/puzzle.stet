@@ -27,11 +27,23 @@ pub type Puzzle {
   claim solver.is_plainest(@sheet, @key)
   claim @sheet.is_accordion() == (@grade == :easy)
 
+  // These spell out the numbers that README.md gives, so that a change to `hard_turns` is caught.
+  claim if @grade == :medium { 1 <= solver.switches(@key) <= 2 }
+  claim if @grade == :hard {
+    every folds: List<Fold> {
+      if @sheet.is_solved_by(folds) { solver.switches(folds) >= 3 }
+    }
+  }
+
 // All that's needed to make the puzzle again, and to match a sheet with its key.
 pub fn Puzzle.label(self) -> Text { "{@grade.name} · {@sheet.grid} · seed {@seed}" }
 
 // Makes a puzzle of the sheet, if it's of this grade.
 fn puzzle_from(sheet: Sheet, grade: Grade, seed: Int) -> Puzzle? {
+  claim if result is some(made) {
+    made.sheet == sheet and made.grade == grade and made.seed == seed
+  }
+
   if sheet.is_accordion() != (grade == :easy) { return none }
 
   key = solver.plainest_solution(sheet)
@@ -39,6 +51,7 @@ fn puzzle_from(sheet: Sheet, grade: Grade, seed: Int) -> Puzzle? {
   if not sheet.is_solved_by(key) { panic("the solver's folds put the sheet in order") }
   if (solver.turns(key) >= hard_turns) != (grade == :hard) { return none }
 
+  proof solver.every_solution_switches(sheet, key)
   Puzzle { grade, seed, sheet, key }
 }
 

@@ -2,19 +2,72 @@
 import ./packet { Fold, Packet, fold_keeps_contacts }
 import ./sheet { Sheet }
 
+spec fn moves_columns(fold: Fold) -> Bool { fold.edge is :left | :right }
+
+// How often a fold of columns is followed by one of rows, or the other way around.
+pub spec fn switches(folds: [Fold]) -> Int {
+  claim result >= 0
+
+  if folds.size < 2 { return 0 }
+  Int(moves_columns(folds[0]) != moves_columns(folds[1])) + switches(folds[1..])
+}
+
 // How often the folds switch between the sheet's two directions.
-pub fn turns(folds: [Fold]) -> Int { folds.chunks_by(fold => fold.edge.axis).size - 1 }
+pub fn turns(folds: [Fold]) -> Int {
+  claim result == switches(folds)
+
+  var count = 0
+  for at, fold in folds {
+    invariant count + switches(folds[at..]) == switches(folds)
+
+    if folds.get(at + 1) is some(next) and next.edge.axis != fold.edge.axis { count += 1 }
+  }
+
+  count
+}
+
+// No sheet is solved by folding in just one direction.
+pub proof fn every_solution_switches(sheet: Sheet, folds: [Fold]) {
+  require sheet.is_solved_by(folds)
+  claim switches(folds) >= 1
+
+  if switches(folds) == 0 {
+    only_strips_need_no_switch(sheet, Packet.flat(sheet.grid), folds)
+  }
+}
+
+proof fn only_strips_need_no_switch(sheet: Sheet, packet: Packet, folds: [Fold]) {
+  require sheet.is_finished_by(packet, folds), switches(folds) == 0
+  claim if folds.size > 0 and moves_columns(folds[0]) {
+    packet.rows.size() == 1
+  } else {
+    packet.columns.size() == 1
+  }
+
+  decreases folds.size
+
+  if folds.first() is some(fold) {
+    only_strips_need_no_switch(sheet, packet.folded(fold), folds[1..])
+  }
+}
 
 // A person would sooner keep to one direction, make few folds, and fold toward themselves.
 fn awkwardness(folds: [Fold]) -> (Int, Int, Int) {
   (turns(folds), folds.size, folds.count(fold => fold.way == :behind))
 }
 
+// What "plainer" means, apart from the code that ranks the solutions.
+spec fn is_plainer(a: [Fold], b: [Fold]) -> Bool {
+  if switches(a) != switches(b) { return switches(a) < switches(b) }
+  if a.size != b.size { return a.size < b.size }
+  a.count(fold => fold.way is :behind) < b.count(fold => fold.way is :behind)
+}
+
 // Whether no solution is plainer than `key`. That's of all the folds that a person could make, and
 // not just those that the search tries.
 pub spec fn is_plainest(sheet: Sheet, key: [Fold]) -> Bool {
   every other: List<Fold> {
-    if sheet.is_solved_by(other) { awkwardness(key) <= awkwardness(other) }
+    if sheet.is_solved_by(other) { not is_plainer(other, key) }
   }
 }
 
