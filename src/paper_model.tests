@@ -106,3 +106,41 @@ pub fn accordion_numberings(grid: Grid) -> Set<List<Int>> {
 
   found
 }
+
+// Folds the piles before `crease` over the rest, even if they're the larger part.
+fn fold_anywhere(strip: [List<Leaf>], crease: Int, way: Way) -> List<List<Leaf>> {
+  var padded = copy strip
+  padded.grow_to(2 * crease, [])
+  rest = padded.split_off(crease)
+  List.filled_by(rest.size, i => {
+    flap = if i < crease { turned_over(padded[crease - 1 - i], 0) } else { [] }
+    if way == :forward { flap + rest[i] } else { rest[i] + flap }
+  })
+}
+
+// The fewest switches that solve each numbering, for a guest who has none of the key's manners:
+// they fold at any crease, and finish with 1 at either end. Turning the packet over, or moving the
+// other side of a crease, only gives one of these packets the other way up.
+pub fn fewest_switches(grid: Grid) -> Map<List<Int>, Int> {
+  var fewest = Map<List<Int>, Int>()
+  flat(grid).fold_freely(0, edit fewest)
+  Paper { rows: transposed(flat(grid).rows) }.fold_freely(0, edit fewest)
+  fewest
+}
+
+// Folds the columns next. To switch, it swaps the columns with the rows.
+fn Paper.fold_freely(self, switches: Int, edit fewest: Map<List<Int>, Int>) {
+  for crease in 1..@rows[0].size {
+    for way in Way.all {
+      next = Paper { rows: @rows.map(row => fold_anywhere(row, crease, way)) }
+      next.fold_freely(switches, edit fewest)
+      Paper { rows: transposed(next.rows) }.fold_freely(switches + 1, edit fewest)
+
+      [pile] = next.piles() else continue
+      for ending in [next, Paper { rows: [[pile.reversed()]] }] {
+        edit best = fewest.get_or_insert(ending.numbering(), switches)
+        best = min(best, switches)
+      }
+    }
+  }
+}

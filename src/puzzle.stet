@@ -39,7 +39,7 @@ pub type Puzzle {
 pub fn Puzzle.label(self) -> Text { "{@grade.name} · {@sheet.grid} · seed {@seed}" }
 
 // Makes a puzzle of the sheet, if it's of this grade.
-fn puzzle_from(sheet: Sheet, grade: Grade, seed: Int) -> Puzzle? {
+pub fn puzzle_from(sheet: Sheet, grade: Grade, seed: Int) -> Puzzle? {
   claim if result is some(made) {
     made.sheet == sheet and made.grade == grade and made.seed == seed
   }

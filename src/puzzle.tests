@@ -32,14 +32,49 @@ test key_counts {
   :easy, 3, 3, 1   => (1, 4, 2)
 }
 
-// The counts were worked out by a separate program.
-test "every sheet has just one grade" {
-  sheets = explore.solvable_sheets(Grid { columns: 3, rows: 3 })
-  grades = sheets.map(sheet => Grade.all.filter(grade => puzzle_from(sheet, grade, 0) is not none))
-  expect sheets.size == 296
-  expect grades.count(found => found == [Grade.easy]) == 8
-  expect grades.count(found => found == [Grade.medium]) == 160
-  expect grades.count(found => found == [Grade.hard]) == 128
+fn grades_of(sheet: Sheet) -> List<Grade> {
+  Grade.all.filter(grade => puzzle_from(sheet, grade, 0) is not none)
+}
+
+test "each sheet has the grade that it earns, however a guest folds it" {
+  (columns, rows) =
+    each((2, 2), (2, 3), (3, 2), (2, 4), (4, 2), (2, 5), (5, 2), (3, 3), (3, 4), (4, 3))
+  grid = Grid { columns, rows }
+  fewest = paper_model.fewest_switches(grid)
+  accordions = paper_model.accordion_numberings(grid)
+  sheets = explore.solvable_sheets(grid)
+  expect sheets.size == fewest.size
+  for sheet in sheets {
+    switches = fewest.get(sheet.numbers) else panic("not in the model")
+    earned: Grade = if accordions.has(sheet.numbers) {
+      :easy
+    } else if switches <= 2 {
+      :medium
+    } else {
+      :hard
+    }
+
+    expect grades_of(sheet) == [earned]
+  }
+}
+
+// How many sheets have just one grade, for easy, medium and hard, and how many there are in all.
+fn grade_counts(columns: Side, rows: Side) -> (Int, Int, Int, Int) {
+  grades = explore.solvable_sheets(Grid { columns, rows }).map(sheet => grades_of(sheet))
+  (
+    grades.count(found => found == [Grade.easy]),
+    grades.count(found => found == [Grade.medium]),
+    grades.count(found => found == [Grade.hard]),
+    grades.size,
+  )
+}
+
+// The counts were worked out by a separate program. slow/grades.stet has the three largest grids.
+test grade_counts {
+  3, 3 => (8, 160, 128, 296)
+  3, 5 => (8, 2528, 6784, 9320)
+  5, 3 => (8, 2528, 6784, 9320)
+  4, 4 => (8, 2168, 10784, 12960)
 }
 
 test "a grid can be too small for a grade" {
