@@ -55,3 +55,51 @@ pub proof fn fold_keeps_contacts(packet: Packet, fold: Fold) {
     }
   }
 }
+
+// How many squares are higher in the packet than this one.
+pub spec fn Packet.squares_above(self, layer: Layer) -> Int {
+  @layers.count(other => other.level > layer.level)
+}
+
+// A finished packet's pile lists every square just once, after all of those that are above it.
+pub proof fn pile_counts_from_top(packet: Packet, pile: [Int]) {
+  require packet.is_one_pile(), packet.is_pile(pile, packet.columns.start, packet.rows.start)
+  claim pile.size == packet.layers.size
+  claim every above, square in pile { packet.squares_above(packet.layers[square]) == above }
+
+  prove every above, square in pile { packet.squares_above(packet.layers[square]) == above } by {
+    position_counts_above(packet, pile, above)
+  }
+
+  prove pile.has(0)
+
+  spec bottom = pile[pile.size - 1]
+  count_differs_at(
+    packet.layers,
+    bottom,
+    _ => true,
+    other => other.level > packet.layers[bottom].level,
+  )
+}
+
+proof fn position_counts_above(packet: Packet, pile: [Int], above: Int) {
+  require packet.is_one_pile(), packet.is_pile(pile, packet.columns.start, packet.rows.start)
+  require 0 <= above < pile.size
+  claim packet.squares_above(packet.layers[pile[above]]) == above
+  decreases above
+
+  spec level = packet.layers[pile[above]].level
+  prove every square, _ in packet.layers { pile.has(square) }
+  if above == 0 {
+    count_range(packet.layers, other => other.level > level)
+  } else {
+    position_counts_above(packet, pile, above - 1)
+    spec upper = packet.layers[pile[above - 1]].level
+    count_differs_at(
+      packet.layers,
+      pile[above - 1],
+      other => other.level > level,
+      other => other.level > upper,
+    )
+  }
+}

@@ -1,5 +1,5 @@
 // The numbers that are printed on a sheet.
-import ./packet { Fold, Grid, Packet, touching_are_neighbors }
+import ./packet { Fold, Grid, Packet, pile_counts_from_top, touching_are_neighbors }
 
 pub type Sheet {
   pub readonly grid: Grid,
@@ -10,6 +10,7 @@ pub type Sheet {
 // Numbers the squares so that a finished packet reads 1, 2, 3 and so on from the top.
 pub fn numbered_by(packet: Packet) -> Sheet {
   require packet.is_one_pile()
+  claim result.grid == packet.grid and result.reads_from_top(packet)
 
   Sheet {
     grid: packet.grid,
@@ -47,13 +48,22 @@ pub spec fn Sheet.touches_in_sequence(self, packet: Packet) -> Bool {
   }
 }
 
+// What a guest is asked for: one pile, in which the square numbered n has n - 1 squares above it.
+pub spec fn Sheet.reads_from_top(self, packet: Packet) -> Bool {
+  packet.is_one_pile()
+    and packet.layers.size == @numbers.size
+    and every square, layer in packet.layers { @numbers[square] == 1 + packet.squares_above(layer) }
+}
+
 // Whether `packet` is a single pile that reads 1, 2, 3 and so on from the top, to the last square.
 pub fn Sheet.is_in_order(self, packet: Packet) -> Bool {
+  claim result == @reads_from_top(packet)
   claim if result { packet.is_one_pile() and @touches_in_sequence(packet) }
 
   if not packet.is_one_pile() { return false }
   pile = packet.pile(packet.columns.start, packet.rows.start)
   proof touching_are_neighbors(packet, pile)
+  proof pile_counts_from_top(packet, pile)
   pile.map(square => @numbers[square]) == List.filled_by(@grid.squares(), above => above + 1)
 }
 

@@ -106,6 +106,7 @@ proof fn solvable_touches_in_sequence(sheet: Sheet, packet: Packet, folds: [Fold
 
 // Every way to finish `packet` in order.
 fn solutions(sheet: Sheet, packet: Packet) -> List<List<Fold>> {
+  claim every folds in result { sheet.is_finished_by(packet, folds) }
   claim every folds: List<Fold> {
     if sheet.is_finished_by(packet, folds) { result.has(folds) }
   }
@@ -115,6 +116,7 @@ fn solutions(sheet: Sheet, packet: Packet) -> List<List<Fold>> {
   var found = List<List<Fold>>()
   choices = packet.possible_folds()
   for tried, fold in choices {
+    invariant every folds in found { sheet.is_finished_by(packet, folds) }
     invariant every folds: List<Fold> {
       if sheet.is_finished_by(packet, folds) {
         folds.size > 0 and if choices[..tried].has(folds[0]) { found.has(folds) }
@@ -137,7 +139,10 @@ fn solutions(sheet: Sheet, packet: Packet) -> List<List<Fold>> {
 
 // The least awkward way to solve the sheet, or none if there's no way.
 pub fn plainest_solution(sheet: Sheet) -> List<Fold>? {
-  claim if result is some(key) { is_plainest(sheet, key) }
+  claim if result is some(key) { sheet.is_solved_by(key) and is_plainest(sheet, key) }
+  claim if result is none {
+    every folds: List<Fold> { not sheet.is_solved_by(folds) }
+  }
 
   solutions(sheet, Packet.flat(sheet.grid)).min_by(folds => awkwardness(folds))
 }
