@@ -5,12 +5,16 @@ import ./sheet { Sheet }
 // Every sheet that some folds solve, once each, and always in the same order. A seed picks from
 // this list, so a change to its order would part printed sheets from their keys.
 pub fn solvable_sheets(grid: Grid) -> List<Sheet> {
+  claim every made in result { made.grid == grid }
+
   var found = Set<Sheet>()
   add_sheets(Packet.flat(grid), edit found)
   found.keys()
 }
 
 fn add_sheets(packet: Packet, edit found: Set<Sheet>) {
+  claim every made in found { (old found).has(made) or made.grid == packet.grid }
+
   if packet.is_one_pile() {
     _ = found.add(sheet.numbered_by(packet))
     return

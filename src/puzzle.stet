@@ -60,6 +60,10 @@ fn Puzzle.surprise(self) -> Int { solver.turns(@key) + @sheet.jumps() }
 
 // Returns none if the grid is too small to have a sheet of this grade.
 pub fn make(grade: Grade, grid: Grid, seed: Int) -> Puzzle? {
+  claim if result is some(made) {
+    made.grade == grade and made.sheet.grid == grid and made.seed == seed
+  }
+
   var sheets = explore.solvable_sheets(grid), rng = random.new(seed)
   rng.shuffle(edit sheets)
 
