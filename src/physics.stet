@@ -76,3 +76,34 @@ pub proof fn interleaved_joints_cross(a: Layer, b: Layer, c: Layer, d: Layer) {
   claim if a.level > c.level > b.level > d.level { joints_cross(:across, a, b, c, d) }
   claim if a.level > b.level > c.level > d.level { not joints_cross(:across, a, b, c, d) }
 }
+
+// Whether a square is in the columns or rows that a fold names.
+spec fn is_in_flap(packet: Packet, fold: Fold, layer: Layer) -> Bool {
+  match fold.edge {
+    :left => layer.column.at < packet.columns.start + fold.depth
+    :right => layer.column.at >= packet.columns.end - fold.depth
+    :top => layer.row.at < packet.rows.start + fold.depth
+    :bottom => layer.row.at >= packet.rows.end - fold.depth
+  }
+}
+
+// A fold does what its words say, and the flap needn't pass through paper on its way: it turns over
+// as one block, and lands outside all the rest.
+pub proof fn flap_swings_around_outside(before: Packet, fold: Fold, after: Packet) {
+  require before.can_fold(fold), before.folded(fold) returns _, after == before.folded(fold)
+  claim every square, a in before.layers {
+    if is_in_flap(before, fold, a) {
+      after.layers[square].shows_back() != a.shows_back()
+    } else {
+      after.layers[square] == a
+    }
+  }
+
+  claim every i, a in before.layers, j, b in before.layers {
+    if is_in_flap(before, fold, a) {
+      is_now_higher = after.layers[i].level > after.layers[j].level
+      is_now_higher
+        == if is_in_flap(before, fold, b) { a.level < b.level } else { fold.way is :forward }
+    }
+  }
+}
