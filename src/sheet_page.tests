@@ -1,10 +1,14 @@
 import ./packet { Grid }
-import ./picture { Numeral }
+import ./picture { Box, Numeral, attribute, box, elements }
+import ./samples
+
+// Where things are drawn depends only on the size and the paper, so these tests try them all.
+fn each_size() -> puzzle.Puzzle {
+  samples.folded_at_random(Grid { columns: each(2..=5), rows: each(2..=5) }, 7)
+}
 
 test "each number on the back is printed right behind the same number on the front" {
-  (columns, rows) = each((2, 2), (3, 4), (5, 2), (2, 5))
-  grade: puzzle.Grade = if columns * rows == 4 { :easy } else { :medium }
-  made = puzzle.make(grade, Grid { columns, rows }, 7) else panic("no puzzle")
+  made = each_size()
   paper = each(Paper.all)
   front = picture.numerals(draw(made, :front, paper))
   back = picture.numerals(draw(made, :back, paper))
@@ -15,7 +19,61 @@ test "each number on the back is printed right behind the same number on the fro
   for numeral in front { expect back.has(Numeral { ..numeral, x: -numeral.x }) }
 
   // The cells are square.
-  expect front[1].x - front[0].x == front[columns].y - front[0].y
+  expect front[1].x - front[0].x == front[made.sheet.grid.columns].y - front[0].y
+}
+
+// What's behind a part of the page once it's turned over on its long edge.
+fn behind(area: Box) -> Box { Box { ..area, left: -area.right, right: -area.left } }
+
+fn creases(svg: Str) -> List<Box> {
+  elements(svg, "path")
+    .filter(path => attribute(path, "stroke-dasharray") != "none")
+    .map(path => box(path))
+}
+
+fn only_rectangle(svg: Str) -> Str {
+  [rectangle] = elements(svg, "rect") else panic("not just one rectangle")
+  rectangle
+}
+
+test "the creases cut the border into equal squares, each with a number at its center" {
+  made = each_size()
+  grid = made.sheet.grid
+  front = draw(made, :front, each(Paper.all))
+  expect attribute(only_rectangle(front), "stroke") == ink
+
+  border = box(only_rectangle(front))
+  side = (border.right - border.left) / grid.columns
+  expect (border.right - border.left, border.bottom - border.top)
+    == (grid.columns * side, grid.rows * side)
+
+  var expected = List<Box>()
+  for x in border.left + side..border.right by side {
+    expected.push(Box { ..border, left: x, right: x })
+  }
+
+  for y in border.top + side..border.bottom by side {
+    expected.push(Box { ..border, top: y, bottom: y })
+  }
+
+  expect creases(front) == expected
+
+  for square, numeral in picture.numerals(front) {
+    expect 2 * (numeral.x - border.left) == (2 * (square % grid.columns) + 1) * side
+    expect 2 * (numeral.y - border.top) == (2 * (square / grid.columns) + 1) * side
+  }
+}
+
+test "the back's creases lie behind the front's, and its tint covers the border evenly" {
+  made = each_size()
+  paper = each(Paper.all)
+  (front, back) = (draw(made, :front, paper), draw(made, :back, paper))
+  expect Set.of(creases(back)) == Set.of(creases(front).map(line => behind(line)))
+  expect box(only_rectangle(back)) == behind(box(only_rectangle(front))).grown(30)
+
+  // The key calls the front white and the back yellow.
+  expect attribute(only_rectangle(front), "fill") == "#ffffff"
+  expect attribute(only_rectangle(back), "fill") == "#ffe9b3"
 }
 
 test "a page is the paper's real size, with x = 0 down its middle" {
