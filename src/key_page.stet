@@ -68,7 +68,7 @@ fn Panel.draw(self, step: Int, sheet: Sheet, packet: Packet, fold: Fold) -> List
   top = fold_picture.arrow_room + 24
   center = @corner.moved(@width / 2, (top + @height - caption_room) / 2)
   frame
-    + fold_picture.side_view(@corner.moved(@width - 76, 40), fold.way)
+    + [group("side-view", fold_picture.side_view(@corner.moved(@width - 76, 40), fold.way))]
     + fold_picture.draw(sheet, packet, fold, center, @width - 2 * top, @height - top - caption_room)
 }
 

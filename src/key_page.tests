@@ -2,7 +2,7 @@
 // compare that with its pictures.
 import ./packet { Depth, Edge, Grid, Way }
 import ./paper_model { Leaf }
-import ./picture { between }
+import ./picture { attribute, between, box, paths_in, trace_path }
 import ./puzzle { Grade }
 import ./sheet_page
 
@@ -27,8 +27,8 @@ fn expect_shows(svg: Str, leaves: [Leaf], numbers: [Int]) {
 
 // The red outline holds just the squares that move, and the arrow leads from them to the rest.
 fn expect_marks(step: Str, fold: Fold, columns: Int, rows: Int) {
-  outline = picture.path_points(step, "flap").sorted()
-  ((left, top), (right, bottom)) = (outline[0], outline[3])
+  [outline, crease] = paths_in(step, "flap") else panic("no flap")
+  picture.Box { left, top, right, bottom } = box(outline)
   for cell, numeral in picture.numerals(step) {
     from_edge = match fold.edge {
       :left => cell % columns
@@ -40,17 +40,40 @@ fn expect_marks(step: Str, fold: Fold, columns: Int, rows: Int) {
     expect (left < numeral.x < right and top < numeral.y < bottom) == (from_edge < fold.depth)
   }
 
-  arrow = picture.path_points(step, "arrow")
-  ((tail_x, tail_y), (tip_x, tip_y)) = (arrow[0], arrow[3])
+  // The dashed crease is the flap's inner side.
+  line = box(crease)
   expect match fold.edge {
-    :left => left < tail_x < right < tip_x
-    :right => tip_x < left < tail_x < right
-    :top => top < tail_y < bottom < tip_y
-    :bottom => tip_y < top < tail_y < bottom
+    :left => line.left == right and line.right == right
+    :right => line.left == left and line.right == left
+    :top => line.top == bottom and line.bottom == bottom
+    :bottom => line.top == top and line.bottom == top
   }
 
-  is_solid = between(step, `<g class="arrow">`, "/>").contains(`dasharray="none"`)
-  expect is_solid == (fold.way == :forward)
+  [arch, head] = paths_in(step, "arrow") else panic("no arrow")
+  [tail, _, _, tip] = trace_path(arch) else panic("not an arch")
+  expect trace_path(head)[1] == tip
+  expect match fold.edge {
+    :left => left < tail.x < right < tip.x
+    :right => tip.x < left < tail.x < right
+    :top => top < tail.y < bottom < tip.y
+    :bottom => tip.y < top < tail.y < bottom
+  }
+
+  expect (attribute(arch, "stroke-dasharray") == "none") == (fold.way == :forward)
+}
+
+// Edge on, the red flap leaves one end of the packet, curls around outside it, and lies along it.
+fn read_side_view(step: Str) -> Way {
+  [rest, flap] = paths_in(step, "side-view") else panic("no side view")
+  expect attribute(rest, "stroke") == drawing.ink and attribute(flap, "stroke") == drawing.accent
+
+  [hinge, far_end] = trace_path(rest) else panic("the packet isn't a line")
+  [start, curl, landing, tip] = trace_path(flap) else panic("the flap isn't a curl and a line")
+  expect start == hinge and curl.x < hinge.x < tip.x <= far_end.x
+  expect far_end.y == hinge.y and tip.y == landing.y and tip.y != hinge.y
+
+  // A page's y grows downward.
+  if tip.y < hinge.y { :forward } else { :behind }
 }
 
 fn share_a_pile(paper: paper_model.Paper, numbers: [Int], a: Int, b: Int) -> Bool {
@@ -66,6 +89,7 @@ fn expect_key_works(made: Puzzle) {
     fold = read_instruction(step)
     expect_shows(step, paper.piles().map(leaves => leaves[0]), numbers)
     expect_marks(step, fold, paper.rows[0].size, paper.rows.size)
+    expect read_side_view(step) == fold.way
 
     next = paper.folded(fold)
     caption = step.split('>').first_where(text => text.contains(" meets ")) else panic("no caption")
@@ -95,4 +119,10 @@ test "the key works for the smallest and narrowest sheets" {
 test "a deep fold is named by its size" {
   expect instruction(Fold { edge: :right, depth: 2, way: :behind })
     == "Fold the right 2 columns behind."
+}
+
+test "the side view puts a flap that's folded forward on top, and one folded behind underneath" {
+  way = each(Way.all)
+  view = group("side-view", fold_picture.side_view(Point { x: 100, y: 100 }, way))
+  expect read_side_view(view.xml()) == way
 }

@@ -24,11 +24,9 @@ pub fn numerals(svg: Str) -> List<Numeral> {
   found.sorted_by(numeral => (numeral.y, numeral.x))
 }
 
-// The points of the first path in the group with this name.
-pub fn path_points(svg: Str, name: Str) -> List<(Int, Int)> {
-  path = between(between(svg, "<g class=\"{name}\">", "</g>"), " d=\"M", "\"")
-  numbers = path.replace("L", " ").replace("C", " ").words().map(word => whole(word))
-  numbers.chunks(2).map(pair => (pair[0], pair[1]))
+// The paths in the group with this name.
+pub fn paths_in(svg: Str, name: Str) -> List<Text> {
+  elements(between(svg, "<g class=\"{name}\">", "</g>"), "path").map(path => copy path)
 }
 
 // The fill of the rectangle that's drawn last at a point.
@@ -69,7 +67,9 @@ pub fn Box.grown(self, by: Int) -> Box {
 // The points that a path goes through, with a curve's control points, which enclose it.
 pub fn trace_path(element: Str) -> List<Point> {
   var spaced = attribute(element, "d")
-  for command in ["M", "L", "C", "H", "h", "v"] { spaced = spaced.replace(command, ";{command} ") }
+  for command in ["M", "L", "C", "H", "h", "v", "a"] {
+    spaced = spaced.replace(command, ";{command} ")
+  }
 
   var points = List<Point>()
   for step in spaced.split(';').list()[1..] {
@@ -81,6 +81,13 @@ pub fn trace_path(element: Str) -> List<Point> {
       ('H', [x]) => points.push(Point { x, y: pen.y })
       ('h', [right]) => points.push(Point { x: pen.x + right, y: pen.y })
       ('v', [down]) => points.push(Point { x: pen.x, y: pen.y + down })
+      ('a', [radius, radius_y, 0, _, clockwise, 0, down])
+          if radius == radius_y and down.abs() == 2 * radius => {
+        // An upright half circle, by its farthest point. Going down clockwise bulges to the right.
+        bulge = if (down > 0) == (clockwise == 1) { radius } else { -radius }
+        points.push(Point { x: pen.x + bulge, y: pen.y + down / 2 })
+        points.push(Point { x: pen.x, y: pen.y + down })
+      }
       else => panic("can't read {step}")
     }
   }
