@@ -2,8 +2,9 @@
 // compare that with its pictures.
 import ./packet { Depth, Edge, Grid, Way }
 import ./paper_model { Leaf }
-import ./picture { attribute, between, box, paths_in, trace_path }
+import ./picture { Box, attribute, between, box, boxes, elements, paths_in, trace_path, words_of }
 import ./puzzle { Grade }
+import ./samples
 import ./sheet_page
 
 fn read_instruction(step: Str) -> Fold {
@@ -28,7 +29,7 @@ fn expect_shows(svg: Str, leaves: [Leaf], numbers: [Int]) {
 // The red outline holds just the squares that move, and the arrow leads from them to the rest.
 fn expect_marks(step: Str, fold: Fold, columns: Int, rows: Int) {
   [outline, crease] = paths_in(step, "flap") else panic("no flap")
-  picture.Box { left, top, right, bottom } = box(outline)
+  Box { left, top, right, bottom } = box(outline)
   for cell, numeral in picture.numerals(step) {
     from_edge = match fold.edge {
       :left => cell % columns
@@ -50,7 +51,7 @@ fn expect_marks(step: Str, fold: Fold, columns: Int, rows: Int) {
   }
 
   [arch, head] = paths_in(step, "arrow") else panic("no arrow")
-  [tail, _, _, tip] = trace_path(arch) else panic("not an arch")
+  [tail, .., tip] = trace_path(arch) else panic("not an arch")
   expect trace_path(head)[1] == tip
   expect match fold.edge {
     :left => left < tail.x < right < tip.x
@@ -80,12 +81,20 @@ fn share_a_pile(paper: paper_model.Paper, numbers: [Int], a: Int, b: Int) -> Boo
   paper.piles().any(pile => [a, b].all(number => pile.any(leaf => numbers[leaf.square] == number)))
 }
 
-fn expect_key_works(made: Puzzle) {
+// A key's introduction, its steps and its finished pile.
+fn sections(key: Str) -> (Str, List<Str>, Str) {
+  (above, some(pile)) = key.cut_text(`<g class="pile">`) else panic("no pile")
+  parts = above.split_text(`<g class="step">`).list()
+  (parts[0], copy parts[1..], pile)
+}
+
+fn expect_key_works(made: Puzzle, printed_on: Paper = :letter) {
   numbers = picture.numerals(sheet_page.draw(made, :front, :a4)).map(numeral => numeral.number)
-  (steps, some(pile)) = draw(made, :letter).cut_text(`<g class="pile">`) else panic("no pile")
+  key = draw(made, printed_on)
+  (_, steps, pile) = sections(key)
 
   var paper = paper_model.flat(made.sheet.grid)
-  for step in steps.split_text(`<g class="step">`).list()[1..] {
+  for step in steps {
     fold = read_instruction(step)
     expect_shows(step, paper.piles().map(leaves => leaves[0]), numbers)
     expect_marks(step, fold, paper.rows[0].size, paper.rows.size)
@@ -114,6 +123,64 @@ test "the printed key solves the printed sheet, and each picture shows the paper
 test "the key works for the smallest and narrowest sheets" {
   (grade, columns, rows) = each((Grade.easy, 2, 2), (Grade.medium, 5, 2), (Grade.medium, 2, 5))
   expect_key_works(puzzle.make(grade, Grid { columns, rows }, each(1..=8)) else panic("no puzzle"))
+}
+
+fn expect_apart(areas: [Box]) {
+  for i, area in areas {
+    expect areas[..i].filter(earlier => area.overlaps(earlier)) == []
+  }
+}
+
+// A step keeps to its frame, and nothing in it hides anything else. Returns the frame.
+fn expect_step_fits(step: Str, number: Int) -> Box {
+  rectangles = elements(step, "rect").map(rectangle => box(rectangle))
+  frame = rectangles[0]
+  for area in boxes(step) { expect frame.holds(area) }
+
+  lines = elements(step, "text").filter(text => text.contains(" x="))
+  expect words_of(lines[0]) == "{number}"
+
+  squares = rectangles[1..rectangles.size - 1]
+  side_view = box(paths_in(step, "side-view")[1])
+  parts = squares + lines.map(line => box(line)) + [side_view]
+  expect_apart(parts)
+  for Point { x, y } in paths_in(step, "arrow").flat_map(path => trace_path(path)) {
+    dot = Box { left: x, top: y, right: x, bottom: y }
+    expect parts.filter(part => part.overlaps(dot)) == []
+  }
+
+  frame
+}
+
+fn expect_key_fits(made: Puzzle, paper: Paper) {
+  key = draw(made, paper)
+  page = picture.printable(key)
+  expect page == picture.printable(sheet_page.draw(made, :front, paper))
+  for area in boxes(key) { expect page.holds(area) }
+
+  (opening, steps, pile) = sections(key)
+  expect opening.contains(">{made.label()}<")
+
+  // The frames come in reading order, between the introduction and the pile.
+  frames = List.filled_by(steps.size, i => expect_step_fits(steps[i], i + 1))
+  expect frames.map(frame => (frame.top, frame.left)).is_sorted()
+  expect_apart(frames)
+  for area in boxes(opening) { expect area.bottom < frames[0].top }
+  for area in boxes(pile) { expect area.top > frames[frames.size - 1].bottom }
+  expect_apart(elements(pile, "rect").map(square => box(square)))
+}
+
+test "keys of every size and length work, and lie on the page on either paper" {
+  grid = Grid { columns: each(2..=5), rows: each(2..=5) }
+
+  // The layout depends on the number of folds. A side of 4 or 5 can save one by a deep fold.
+  most = grid.columns - 1 + grid.rows - 1
+  length = most - each(0..=[grid.columns, grid.rows].count(side => side >= 4))
+  paper = each(Paper.all)
+  for made in samples.with_key_of(length, grid, 4) {
+    expect_key_works(made, paper)
+    expect_key_fits(made, paper)
+  }
 }
 
 test "a deep fold is named by its size" {

@@ -12,13 +12,19 @@ pub fn between(text: Str, start: Str, end: Str) -> Str {
 
 pub fn whole(text: Str) -> Int { text.to_int() else panic("{text} isn't a whole number") }
 
+// Where a group's transform puts it, and how far it's rotated.
+fn placement(group: Str) -> (Point, Int) {
+  [x, y] = between(group, "translate(", ")").words().list() else panic("not a point")
+  (Point { x: whole(x), y: whole(y) }, whole(between(group, "rotate(", ")")))
+}
+
 // The numbers on the squares, in reading order by where they're drawn.
 pub fn numerals(svg: Str) -> List<Numeral> {
   groups = svg.split_text("<g transform=").list()
   found = groups[1..].map(group => {
-    [x, y] = between(group, "translate(", ")").words().list() else panic("not a point")
+    (center, turn) = placement(group)
     number = whole(between(between(group, "<text", "/text>"), ">", "<"))
-    Numeral { x: whole(x), y: whole(y), turn: whole(between(group, "rotate(", ")")), number }
+    Numeral { x: center.x, y: center.y, turn, number }
   })
 
   found.sorted_by(numeral => (numeral.y, numeral.x))
@@ -64,7 +70,26 @@ pub fn Box.grown(self, by: Int) -> Box {
   Box { left: @left - by, top: @top - by, right: @right + by, bottom: @bottom + by }
 }
 
-// The points that a path goes through, with a curve's control points, which enclose it.
+pub fn Box.holds(self, other: Box) -> Bool {
+  @left <= other.left and other.right <= @right and @top <= other.top and other.bottom <= @bottom
+}
+
+pub fn Box.overlaps(self, other: Box) -> Bool {
+  @left < other.right and other.left < @right and @top < other.bottom and other.top < @bottom
+}
+
+const curve_steps = 20
+
+// One coordinate of a cubic Bézier curve, some steps along it.
+fn on_curve(controls: [Int], along: Int) -> Int {
+  left = curve_steps - along
+  (
+    controls[0] * left.pow(3) + 3 * controls[1] * left * left * along
+      + 3 * controls[2] * left * along * along + controls[3] * along.pow(3)
+  ) / curve_steps.pow(3)
+}
+
+// Points that a path goes through, in order: its corners, and some along each curve.
 pub fn trace_path(element: Str) -> List<Point> {
   var spaced = attribute(element, "d")
   for command in ["M", "L", "C", "H", "h", "v", "a"] {
@@ -76,8 +101,13 @@ pub fn trace_path(element: Str) -> List<Point> {
     values = step[1..].words().map(word => whole(word))
     pen = points.last() else Point { x: 0, y: 0 }
     match (step[0], values[..]) {
-      ('M' | 'L' | 'C', _) =>
-        points.append(values.chunks(2).map(xy => Point { x: xy[0], y: xy[1] }))
+      ('M' | 'L', _) => points.append(values.chunks(2).map(xy => Point { x: xy[0], y: xy[1] }))
+      ('C', [x1, y1, x2, y2, x, y]) => for along in 1..=curve_steps {
+        points.push(Point {
+          x: on_curve([pen.x, x1, x2, x], along),
+          y: on_curve([pen.y, y1, y2, y], along),
+        })
+      }
       ('H', [x]) => points.push(Point { x, y: pen.y })
       ('h', [right]) => points.push(Point { x: pen.x + right, y: pen.y })
       ('v', [down]) => points.push(Point { x: pen.x, y: pen.y + down })
@@ -95,7 +125,18 @@ pub fn trace_path(element: Str) -> List<Point> {
   points
 }
 
-// Where a rectangle or a path is drawn.
+// A character's width in Helvetica, rounded up, in hundredths of the font's size.
+table character_width(character: Char) -> Int {
+  ' ' or ',' or '.' or 'f' or 'i' or 'l' or 't' => 28
+  'r'                     => 34
+  'm' or 'w' or 'A'..='Z' => 84
+  '…'                     => 100
+  else                    => 56
+}
+
+pub fn words_of(text: Str) -> Str { text.cut('>').1 else panic("{text} isn't an element") }
+
+// Where a rectangle, a path or a line of text is drawn.
 pub fn box(element: Str) -> Box {
   match element.cut(' ').0 {
     "rect" => {
@@ -108,6 +149,45 @@ pub fn box(element: Str) -> Box {
       }
     }
     "path" => around(trace_path(element))
+    "text" => {
+      x = if element.contains(" x=") { measure(element, "x") } else { 0 }
+      (y, size) = (measure(element, "y"), measure(element, "font-size"))
+      width =
+        words_of(element).char_list().sum(character => character_width(character)) * size / 100
+      reach = if element.contains(`"bold"`) { width * 6 / 10 } else { width / 2 }  // Bold is wider.
+      Box { left: x - reach, top: y - size * 3 / 4, right: x + reach, bottom: y + size / 4 }
+    }
     else => panic("can't measure {element}")
   }
+}
+
+// Where everything is drawn. It panics at an element that it doesn't know, so none is passed over.
+pub fn boxes(svg: Str) -> List<Box> {
+  var found = List<Box>(), origin = Point { x: 0, y: 0 }, sign = 1
+  for element in svg.split('<').list()[1..] {
+    if element.starts_with("g transform=") {
+      (center, turn) = placement(element)
+      origin = center
+      sign = if turn == 180 { -1 } else { 1 }
+    } else if element.starts_with("/g>") {
+      origin = Point { x: 0, y: 0 }
+      sign = 1
+    } else if not ["/", "svg ", "style>", "title>", "g class="].any(
+      tag => element.starts_with(tag)
+    ) {
+      Box { left, top, right, bottom } = box(element)
+      found.push(around([
+        origin.moved(sign * left, sign * top),
+        origin.moved(sign * right, sign * bottom),
+      ]))
+    }
+  }
+
+  found
+}
+
+// The part of the page that a printer can reach, which is all but a quarter of an inch.
+pub fn printable(svg: Str) -> Box {
+  [_, "0", width, height] = attribute(svg, "viewBox").words().list() else panic("no view box")
+  Box { left: -whole(width) / 2, top: 0, right: whole(width) / 2, bottom: whole(height) }.grown(-64)
 }

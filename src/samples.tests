@@ -14,3 +14,15 @@ pub fn folded_at_random(grid: Grid, seed: Int) -> Puzzle {
     else panic("a sheet has one grade")
   made
 }
+
+// Some puzzles whose keys have this many folds.
+pub fn with_key_of(length: Int, grid: Grid, count: Int) -> List<Puzzle> {
+  var found = List<Puzzle>()
+  for seed in 0..1000 {
+    made = folded_at_random(grid, seed)
+    if made.key.size == length { found.push(made) }
+    if found.size == count { return found }
+  }
+
+  panic("too few {grid} keys have {length} folds")
+}

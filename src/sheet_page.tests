@@ -76,6 +76,18 @@ test "the back's creases lie behind the front's, and its tint covers the border 
   expect attribute(only_rectangle(back), "fill") == "#ffe9b3"
 }
 
+test "all of a sheet can be printed, and its words keep off its grid" {
+  made = each_size()
+  face = each(Face.all)
+  svg = draw(made, face, each(Paper.all))
+  for area in picture.boxes(svg) { expect picture.printable(svg).holds(area) }
+
+  grid = box(only_rectangle(svg))
+  for area in picture.boxes(svg) { expect grid.holds(area) or not grid.overlaps(area) }
+  expect svg.contains(">{made.label()} · {face.name}<")
+  expect svg.contains("reads 1 to {made.sheet.numbers.size},") == (face == :front)
+}
+
 test "a page is the paper's real size, with x = 0 down its middle" {
   made = puzzle.make(:easy, Grid { columns: 2, rows: 2 }, 1) else panic("no puzzle")
   face = each(Face.all)
