@@ -26,6 +26,11 @@ const chosen_seeds = 1_000_000
 // The names say which puzzle a page is from, so a run that's cut short can't leave one puzzle's
 // front beside another's back.
 fn save_pages(made: Puzzle, paper: Paper, folder: Path) {
+  // Nothing is removed or renamed, and success means that all three pages were saved.
+  claim never uses files except [io.make_folders, io.save]
+  claim io.save.calls.size <= 3
+  claim if succeeds { io.save.calls.size == 3 and io.save never failed }
+
   pages = [
     ("front", sheet_page.draw(made, :front, paper)),
     ("back", sheet_page.draw(made, :back, paper)),
@@ -41,6 +46,10 @@ fn save_pages(made: Puzzle, paper: Paper, folder: Path) {
 }
 
 fn main() -> u8 {
+  // A run that's refused writes nothing.
+  claim if result == 2 { save_pages never called }
+  claim never uses files except [save_pages]
+
   options = cli.read<Options>("fold-pages") catch e { return cli.report(e) }
   grid = options.size else options.grade.usual_grid
   seed = options.seed else Random.below(chosen_seeds)

@@ -1,5 +1,5 @@
 // These tests run the real main on a simulated machine.
-import server/scenarios { CommandResult, read_file, run_command }
+import server/scenarios { CommandResult, read_file, run_command, write_file }
 
 fn with_tool(scene: fn()) {
   scenarios.run(main, autostart: false, files: [("taken", "a file")], scene)
@@ -42,6 +42,46 @@ test "a seed that the command chose makes the same puzzle again" with scenarios 
     expect run_command("second --seed {seed}") == first
     expect read_file("first/{name}") is not none
     expect read_file("second/{name}") == read_file("first/{name}")
+  })
+}
+
+test "a run replaces only the pages of the same puzzle on the same paper" with scenarios {
+  runs = [
+    "--grade easy --size 2x3 --seed 1",
+    "--grade medium --size 2x3 --seed 1",
+    "--grade easy --size 3x2 --seed 1",
+    "--grade easy --size 2x3 --seed -1",
+    "--grade easy --size 2x3 --seed 1 --paper letter",
+  ]
+
+  with_tool(() => {
+    var saved = Map<Text, Text>()
+    for options in runs {
+      for name in run_command("party {options}").stdout.lines() {
+        saved[name] = read_file("party/{name}") else panic("no {name}")
+      }
+    }
+
+    expect saved.size == 3 * runs.size
+    write_file("party/easy-2x3-1-a4-key.svg", "spoiled")
+    expect run_command("party {runs[0]}").exit_code == 0
+    for name, page in saved { expect read_file("party/{name}") == page }
+  })
+}
+
+test "a full disk ends the run with 1, and no page is said to be saved" with scenarios {
+  with_tool(() => {
+    scenarios.set_disk_fault(:full)
+    result = run_command("party --grade easy")
+    expect result.exit_code == 1 and result.stdout == ""
+  })
+}
+
+test "refuses an unknown grade, paper or option, and a seed that isn't a number" with scenarios {
+  option = each("--grade fiendish", "--paper a3", "--colour red", "--seed one")
+  with_tool(() => {
+    result = run_command("out {option}")
+    expect result.exit_code == 2 and result.stdout == ""
   })
 }
 
