@@ -34,6 +34,13 @@ test "the saved key says to fold behind only as often as it has to" with scenari
   })
 }
 
+test "each grade has its usual size" with scenarios {
+  (grade, size) = each(("easy", "3x3"), ("medium", "3x4"), ("hard", "4x4"))
+  with_tool(() => {
+    expect run_command("out --grade {grade} --seed 1").stdout.starts_with("{grade}-{size}-1-a4-")
+  })
+}
+
 test "a seed that the command chose makes the same puzzle again" with scenarios {
   with_tool(() => {
     first = run_command("first")

@@ -2,6 +2,7 @@
 # Hosts keep the sheets that they've printed, and make a key for one again from its label. So a
 # grade, size and seed have to give the same numbers in every version: never update these rows.
 # There's one for each grade and size that has a puzzle, with the front's numbers in reading order.
+# The last rows have seeds that are zero, negative or large.
 set -eu
 
 while read -r grade size seed printed; do
@@ -53,4 +54,11 @@ hard 4x5 4 19 20 17 18 8 7 10 9 1 2 15 16 6 5 13 12 3 4 14 11
 hard 5x3 6 1 12 13 15 14 3 10 9 7 8 2 11 4 6 5
 hard 5x4 7 1 2 5 3 4 20 15 12 14 13 19 16 11 6 7 18 17 10 9 8
 hard 5x5 8 16 17 15 14 21 19 18 20 13 22 10 11 9 12 23 6 5 7 2 24 3 4 8 1 25
+medium 3x4 0 8 11 5 7 12 4 9 10 6 2 1 3
+medium 3x4 -1 8 2 5 7 3 4 9 1 6 10 12 11
+medium 3x4 999999 11 10 12 6 7 3 4 9 1 5 8 2
+hard 4x4 999999 11 6 5 12 10 7 8 9 1 4 3 2 16 13 14 15
+hard 4x4 4294967297 5 6 4 13 10 9 1 16 12 7 3 14 11 8 2 15
+hard 4x4 9223372036854775807 15 2 7 6 16 1 8 9 14 3 5 4 13 12 10 11
+hard 4x4 -9223372036854775808 10 7 8 9 13 4 3 14 11 6 1 16 12 5 2 15
 ROWS
