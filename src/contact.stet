@@ -71,8 +71,6 @@ pub proof fn pile_counts_from_top(packet: Packet, pile: [Int]) {
     position_counts_above(packet, pile, above)
   }
 
-  prove pile.has(0)
-
   spec bottom = pile[pile.size - 1]
   count_differs_at(
     packet.layers,
@@ -89,10 +87,7 @@ proof fn position_counts_above(packet: Packet, pile: [Int], above: Int) {
   decreases above
 
   spec level = packet.layers[pile[above]].level
-  prove every square, _ in packet.layers { pile.has(square) }
-  if above == 0 {
-    count_range(packet.layers, other => other.level > level)
-  } else {
+  if above > 0 {
     position_counts_above(packet, pile, above - 1)
     spec upper = packet.layers[pile[above - 1]].level
     count_differs_at(

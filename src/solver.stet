@@ -18,8 +18,6 @@ pub fn turns(folds: [Fold]) -> Int {
 
   var count = 0
   for at, fold in folds {
-    invariant count + switches(folds[at..]) == switches(folds)
-
     if folds.get(at + 1) is some(next) and next.edge.axis != fold.edge.axis { count += 1 }
   }
 
