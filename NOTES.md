@@ -7,7 +7,8 @@ None.
 1. If I follow the key, I end with one pile that reads 1, 2, 3 and so on from the top, with every
    square in it.
 2. The key never asks me to pass paper through paper, or to tear it.
-3. A square has the same number on its front and its back.
+3. A square has the same number on its front and its back, and the back's creases and tint lie
+   behind the front's creases and border.
 4. A sheet that a plain accordion solves is only ever graded easy.
 5. Each picture in the key shows what I have in my hands at that step.
 6. The same grade, size and seed give me the same puzzle again. Its front and back are the same in
@@ -15,6 +16,10 @@ None.
 7. No solution is plainer than my key: by switches between columns and rows, then folds, then folds
    behind. That's of all the solutions that start from the front, end with 1 on top, never turn the
    packet over and never move more than half of it.
+8. A hard sheet takes me at least three switches however I solve it, and a medium one can be solved
+   with one or two.
+9. All of each page fits on the paper that I chose, including every step of the key and its
+   finished pile.
 
 ## Other rules that a user would notice
 - There are no tucks. A fold takes every layer that lies on one side of a crease, and lays it on the

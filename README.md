@@ -25,27 +25,44 @@ and turning it over on its long edge. Guests cut out the grid, and the rules are
 the key to yourself.
 
 ## How sure it is
-**Proved,** for any series of folds on any grid:
-- No square is lost, the paper is never torn, no two squares fill the same space, and no joint
-  between squares passes through another. This is about the packet after each fold. The swing itself
-  is a half turn of the whole flap around the outside, and has no claim of its own.
-- The number that's looked up for a square's back is the one on its front. That the two are drawn
-  behind each other is only tested.
-- No solution is plainer than the key: none has fewer switches between columns and rows, or as many
-  and fewer folds, or as many of both and fewer folds behind. That's of all the solutions that start
-  from the front, end with 1 on top, never turn the packet over and never move more than half of it.
-  The proof shares the program's way of folding and of counting those three, which are only tested.
+Here a *solution* starts from the front, ends with 1 on top, never turns the packet over and never
+moves more than half of it. The proofs are about the puzzles that the program finishes making. They
+stop before anything is drawn, and don't say that it finds a puzzle.
 
-**Checked on every run,** and it's proved that no puzzle skips these checks:
-- The key's folds end in one pile that has every square in numerical order.
+**Proved,** on every grid:
+- After any folds, no square is lost, the paper isn't torn, no two squares fill the same space, and
+  no joint between squares passes through another.
+- A fold moves just the columns or rows that it names. They turn over as one block, and land above
+  all the rest if it's forward, or below if it's behind. The path through the air has no claim.
+- The key's folds end in one pile that reads 1, 2, 3 and so on from the top, with every square in
+  it. Each run checks this again.
+- No solution is plainer than the key: none has fewer switches between columns and rows, or as many
+  and fewer folds, or as many of both and fewer folds behind.
+- Every solution of a hard sheet has at least three switches. A medium sheet's key has one or two.
+  Here and above, the proof shares the program's test of which folds are allowed, which is only
+  tested.
+- A puzzle has the grade, size and seed that it was made for. Reading those from the command line is
+  only tested.
+- The number that's looked up for a square's back is the one on its front.
+- A run that exits with 2 writes nothing.
+
+**Checked on every run,** and it's proved that no puzzle skips the check:
 - A sheet is graded easy if its numbers snake as an accordion's do, and never otherwise.
 
 **Only tested,** mostly against a separate, plain model of paper:
-- Folds put the layers in the same order and facing as the model does.
-- The search finds every sheet that can be solved, the snakes are just the sheets that pleating
-  solves, and the model finds no plainer solution than the key by its own count. These are tried in
-  full on small grids.
-- The key's printed words solve the printed sheet, and its pictures show the right numbers, sides
-  and flap at each step.
-- The same options and seed make the same files. For one seed of each grade and size, the front's
-  numbers are compared with a record of them, so that new keys go on fitting printed sheets.
+- The program allows the same folds as the model, and leaves the layers in the same order and facing.
+- On every size, the eight sheets that pleating solves are taken for snakes.
+- Up to twelve squares, the search finds every sheet that can be solved, and each has the right grade
+  even for a guest who folds at any crease and ends with 1 at either end. On larger sizes, the sheets
+  of each grade are counted, and compared with a separate program's counts. For 4x5, 5x4 and 5x5
+  that's done by slow/grades.stet, which takes minutes and has to be run by hand.
+- On every size and both papers, the back's numbers and creases lie right behind the front's, and its
+  tint covers the front's border evenly. A printer's own alignment isn't tested.
+- The key's printed words solve the printed sheet, and each step shows the right numbers, sides,
+  flap, arrow and side view. This is tried on a few keys of every size and length, on both papers.
+- For those sheets and keys, everything lies a quarter of an inch inside the page, including the
+  finished pile, and each step keeps to its own frame. The widths of words are estimated from
+  Helvetica's, so a much wider font could overflow.
+- The same options and seed make the same files. For at least one seed of each grade and size, the
+  front's numbers are compared with a record of them, so that new keys go on fitting printed sheets.
+- A run leaves other puzzles' files alone, and exits with 1 if it can't save its own.
