@@ -50,14 +50,15 @@ stop before anything is drawn, and don't say that it finds a puzzle.
 - A sheet is graded easy if its numbers snake as an accordion's do, and never otherwise.
 
 **Only tested,** mostly against a separate, plain model of paper:
-- The program allows the same folds as the model, and leaves the layers in the same order and facing.
+- The program allows the same folds as the model, and leaves the layers in the same order and
+  facing.
 - On every size, the eight sheets that pleating solves are taken for snakes.
-- Up to twelve squares, the search finds every sheet that can be solved, and each has the right grade
-  even for a guest who folds at any crease and ends with 1 at either end. On larger sizes, the sheets
-  of each grade are counted, and compared with a separate program's counts. For 4x5, 5x4 and 5x5
-  that's done by slow/grades.stet, which takes minutes and has to be run by hand.
-- On every size and both papers, the back's numbers and creases lie right behind the front's, and its
-  tint covers the front's border evenly. A printer's own alignment isn't tested.
+- Up to twelve squares, the search finds every sheet that can be solved, and each has the right
+  grade even for a guest who folds at any crease and ends with 1 at either end. On larger sizes, the
+  sheets of each grade are counted, and compared with a separate program's counts. For 4x5, 5x4 and
+  5x5 that's done by slow/grades.stet, which takes minutes and has to be run by hand.
+- On every size and both papers, the back's numbers and creases lie right behind the front's, and
+  its tint covers the front's border evenly. A printer's own alignment isn't tested.
 - The key's printed words solve the printed sheet, and each step shows the right numbers, sides,
   flap, arrow and side view. This is tried on a few keys of every size and length, on both papers.
 - For those sheets and keys, everything lies a quarter of an inch inside the page, including the
