@@ -1,5 +1,5 @@
 // These tests run the real main on a simulated machine.
-import server/scenarios { CommandResult, read_file, run_command, write_file }
+import server/scenarios { CommandResult, read_file, run_command, start_command, write_file }
 
 fn with_tool(scene: fn()) {
   scenarios.run(main, autostart: false, files: [("taken", "a file")], scene)
@@ -73,6 +73,18 @@ test "a run replaces only the pages of the same puzzle on the same paper" with s
     write_file("party/easy-2x3-1-a4-key.svg", "spoiled")
     expect run_command("party {runs[0]}").exit_code == 0
     for name, page in saved { expect read_file("party/{name}") == page }
+  })
+}
+
+test "all three pages are saved even if nobody reads their names" with scenarios {
+  with_tool(() => {
+    command = start_command("party --seed 1")
+    command.close_output()
+    expect command.wait_for_exit(10s) == 141
+
+    names = run_command("read --seed 1").stdout.lines()
+    expect names.size == 3
+    for name in names { expect read_file("party/{name}") == read_file("read/{name}") }
   })
 }
 
