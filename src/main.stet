@@ -50,6 +50,10 @@ fn main() -> u8 {
   claim if result == 2 { save_pages never called }
   claim never uses files except [save_pages]
 
+  // A print ends the program if its reader has gone, so none may come before a page is saved.
+  claim before io.save(_, _) { Console.print never called }
+  claim never uses Stdout except [Console.print, cli.read, cli.report]
+
   options = cli.read<Options>("fold-pages") catch e { return cli.report(e) }
   grid = options.size else options.grade.usual_grid
   seed = options.seed else Random.below(chosen_seeds)
