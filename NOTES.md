@@ -20,6 +20,8 @@ None.
    with one or two.
 9. All of each page fits on the paper that I chose, including every step of the key and its
    finished pile.
+10. All three pages are saved before any name is printed, so I get my key even if nothing reads the
+    names.
 
 ## Other rules that a user would notice
 - There are no tucks. A fold takes every layer that lies on one side of a crease, and lays it on the
@@ -33,4 +35,4 @@ None.
   in half may move either half. The key ends with 1 on top, which may be upside down.
 - A run replaces only the files of the same puzzle on the same paper, so a folder can hold many.
 - A bad option, or a size that has no sheet of the grade, exits with 2 and writes nothing. A file
-  that can't be saved exits with 1.
+  that can't be saved exits with 1 and prints no names, though the pages saved before it stay.

@@ -45,6 +45,8 @@ stop before anything is drawn, and don't say that it finds a puzzle.
   only tested.
 - The number that's looked up for a square's back is the one on its front.
 - A run that exits with 2 writes nothing.
+- No name is printed until the saving is over, so a closed pipe, as with `| head -1`, can't cost you
+  a page.
 
 **Checked on every run,** and it's proved that no puzzle skips the check:
 - A sheet is graded easy if its numbers snake as an accordion's do, and never otherwise.

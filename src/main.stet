@@ -23,9 +23,9 @@ Options is cli.Cli {
 // A seed that we choose is short, so that it's easy to copy from the page.
 const chosen_seeds = 1_000_000
 
-// The names say which puzzle a page is from, so a run that's cut short can't leave one puzzle's
-// front beside another's back.
-fn save_pages(made: Puzzle, paper: Paper, folder: Path) {
+// Returns the files' names. They say which puzzle a page is from, so a run that's cut short can't
+// leave one puzzle's front beside another's back.
+fn save_pages(made: Puzzle, paper: Paper, folder: Path) -> List<Text> {
   // Nothing is removed or renamed, and success means that all three pages were saved.
   claim never uses files except [io.make_folders, io.save]
   claim io.save.calls.size <= 3
@@ -38,11 +38,14 @@ fn save_pages(made: Puzzle, paper: Paper, folder: Path) {
   ]
 
   io.make_folders(folder)
+  var names = List<Text>()
   for (page, svg) in pages {
     name = "{made.grade.name}-{made.sheet.grid}-{made.seed}-{paper.name}-{page}.svg"
     io.save("{folder}/{name}", svg)
-    Console.print(name)
+    names.push(name)
   }
+
+  names
 }
 
 fn main() -> u8 {
@@ -62,9 +65,10 @@ fn main() -> u8 {
     "fold-pages: no {grid} sheet is {options.grade.name}; try 3x3 or larger",
   )
 
-  save_pages(made, options.paper, options.folder.path()) catch e {
+  names = save_pages(made, options.paper, options.folder.path()) catch e {
     return io.report(1, "fold-pages: {e}")
   }
 
+  for name in names { Console.print(name) }
   0
 }

@@ -96,6 +96,15 @@ test "a full disk ends the run with 1, and no page is said to be saved" with sce
   })
 }
 
+test "a run that can't save its key names no page" with scenarios {
+  key = "party/medium-3x4-1-a4-key.svg"
+  with_tool(() => {
+    write_file("{key}/notes", "a folder has the key's name")
+    expect run_command("party --seed 1")
+      == CommandResult { exit_code: 1, stderr: "fold-pages: \"{key}\": it's a folder\n" }
+  })
+}
+
 test "refuses an unknown grade, paper or option, and a seed that isn't a number" with scenarios {
   option = each("--grade fiendish", "--paper a3", "--colour red", "--seed one")
   with_tool(() => {
