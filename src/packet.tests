@@ -35,12 +35,13 @@ test "every crease is offered each way, and a fold in half from both edges" (gri
   expect flat.possible_folds() == paper_model.flat(grid).every_fold()
 }
 
-test "the order and facing of every layer match the plain model" (grid: Grid, folds: List<Fold>) {
+test "each layer and each fold on offer match the plain model" (grid: Grid, folds: List<Fold>) {
   var packet = Packet.flat(grid), paper = paper_model.flat(grid)
   for fold in folds {
     if not packet.can_fold(fold) { continue }
     packet = packet.folded(fold)
     paper = paper.folded(fold)
     expect packet.leaves() == paper.piles()
+    expect packet.possible_folds() == paper.every_fold()
   }
 }
