@@ -17,7 +17,7 @@ unless you choose `letter`. The largest size takes about 3 seconds and 400 MB.
 | Grade | Usual size | What it takes |
 |-|-|-|
 | `easy` | 3x3 | A plain accordion: pleat the sheet one way, and then the other |
-| `medium` | 3x4 | More than an accordion, switching between columns and rows once or twice |
+| `medium` | 3x4 | More than an accordion, switching between columns and rows once or twice. It needs more than 2x2 |
 | `hard` | 4x4 | At least three such switches, however it's solved. It needs 3x3 or larger |
 
 Open the files in a browser, and print the front and the back on the two sides of one sheet, at 100%
@@ -52,8 +52,8 @@ stop before anything is drawn, and don't say that it finds a puzzle.
 - A sheet is graded easy if its numbers snake as an accordion's do, and never otherwise.
 
 **Only tested,** mostly against a separate, plain model of paper:
-- The program allows the same folds as the model, and leaves the layers in the same order and
-  facing.
+- At each step of random folds, the program allows the same folds as the model, and leaves the
+  layers in the same order and facing.
 - On every size, the eight sheets that pleating solves are taken for snakes.
 - Up to twelve squares, the search finds every sheet that can be solved, and each has the right
   grade even for a guest who folds at any crease and ends with 1 at either end. On larger sizes, the
