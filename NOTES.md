@@ -20,8 +20,15 @@ None.
    with one or two.
 9. All of each page fits on the paper that I chose, including every step of the key and its
    finished pile.
-10. All three pages are saved before any name is printed, so I get my key even if nothing reads the
-    names.
+10. All of a run's files are saved before anything is printed, so I get my key even if nothing reads
+    the names.
+11. No two letters in a pack have the same sheet, and no puzzle is dealt twice until every kept one
+    has been dealt.
+12. The letter on a guest's cut-out sheet leads me to the hints and the key that solve that very
+    sheet.
+13. Printed two-sided, every piece of paper has one puzzle's front with its own back right behind
+    it.
+14. The guests' file gives away no fold, and no hint gives a key's last fold.
 
 ## Other rules that a user would notice
 - There are no tucks. A fold takes every layer that lies on one side of a crease, and lays it on the
@@ -33,6 +40,19 @@ None.
 - Where several solutions are equally plain, the key shows the same one on each run.
 - The key never moves more than half of the packet's columns or rows, however thick they are. A fold
   in half may move either half. The key ends with 1 on top, which may be upside down.
-- A run replaces only the files of the same puzzle on the same paper, so a folder can hold many.
-- A bad option, or a size that has no sheet of the grade, exits with 2 and writes nothing. A file
-  that can't be saved exits with 1 and prints no names, though the pages saved before it stay.
+- In a key, a fold's arrow keeps at least 2 mm from the side view and its label.
+- A pack tries its first seed and then each next one up. It keeps the puzzle that a seed makes
+  alone, unless a kept one's front has the same numbers in the same places, so a mirror image counts
+  as another sheet. It stops at one for each guest, after 300 seeds, or after the largest seed.
+- A pack's letters run from A to Z, then AA to AZ, then BA and on. The guests get them in that
+  order, starting again from A if they run out.
+- The letter is in the top left corner of the front, and right behind that on the back. It's on that
+  square whatever the puzzle, so its place tells nothing.
+- A puzzle's hints are its number of folds, then its first fold, then its second. A key of two folds
+  has no third hint. Each page of hints says how to hold the sheet.
+- Any pack takes under 30 seconds.
+- A run replaces only the files of the same puzzle on the same paper, or a pack's own two, so a
+  folder can hold many.
+- A bad option, such as a number of guests that isn't from 1 to 100, or a size that has no sheet of
+  the grade, exits with 2 and writes nothing. A file that can't be saved exits with 1 and prints
+  nothing on standard output, though the files saved before it stay.
