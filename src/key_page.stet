@@ -10,6 +10,7 @@ const panels_top = 400
 const pile_room = 370  // below the panels
 const panel_rows = 3
 const gap = 24
+const side_view_room = 140  // down a panel's right side
 
 // A caption has room for this many pairs of numbers.
 const pairs_shown = 3
@@ -64,12 +65,15 @@ fn Panel.draw(self, step: Int, sheet: Sheet, packet: Packet, fold: Fold) -> List
     label(bottom.moved(0, -28), 27, contacts(sheet, packet, fold), faint_ink),
   ]
 
+  // The arrow runs above the packet or to its left, so it stays out of the side view's strip.
   caption_room = 150
-  top = fold_picture.arrow_room + 24
-  center = @corner.moved(@width / 2, (top + @height - caption_room) / 2)
+  margin = fold_picture.arrow_room + 24
+  width = @width - margin - side_view_room
+  height = @height - margin - caption_room
+  center = @corner.moved(margin + width / 2, margin + height / 2)
   frame
     + [group("side-view", fold_picture.side_view(@corner.moved(@width - 76, 40), fold.way))]
-    + fold_picture.draw(sheet, packet, fold, center, @width - 2 * top, @height - top - caption_room)
+    + fold_picture.draw(sheet, packet, fold, center, width, height)
 }
 
 fn instruction(fold: Fold) -> Text {

@@ -5,6 +5,7 @@ import ./paper_model { Leaf }
 import ./picture { Box, attribute, between, box, boxes, elements, paths_in, trace_path, words_of }
 import ./puzzle { Grade }
 import ./samples
+import ./sheet
 import ./sheet_page
 
 fn read_instruction(step: Str) -> Fold {
@@ -131,6 +132,9 @@ fn expect_apart(areas: [Box]) {
   }
 }
 
+// Two millimeters of white, and half the width of each of the two lines.
+const arrow_clearance = 20 + 6
+
 // A step keeps to its frame, and nothing in it hides anything else. Returns the frame.
 fn expect_step_fits(step: Str, number: Int) -> Box {
   rectangles = elements(step, "rect").map(rectangle => box(rectangle))
@@ -144,9 +148,11 @@ fn expect_step_fits(step: Str, number: Int) -> Box {
   side_view = box(paths_in(step, "side-view")[1])
   parts = squares + lines.map(line => box(line)) + [side_view]
   expect_apart(parts)
+  whole_side_view = picture.extent(between(step, `<g class="side-view">`, "</g>"))
   for Point { x, y } in paths_in(step, "arrow").flat_map(path => trace_path(path)) {
     dot = Box { left: x, top: y, right: x, bottom: y }
     expect parts.filter(part => part.overlaps(dot)) == []
+    expect not whole_side_view.grown(arrow_clearance).overlaps(dot)
   }
 
   frame
@@ -180,6 +186,53 @@ test "keys of every size and length work, and lie on the page on either paper" {
   for made in samples.with_key_of(length, grid, 4) {
     expect_key_works(made, paper)
     expect_key_fits(made, paper)
+  }
+}
+
+test "the arrow keeps clear of the side view in the key where it once ran up against it" {
+  // These folds number the sheet of hard 5x5 seed 3, which is slow to make from its seed.
+  var packet = Packet.flat(Grid { columns: 5, rows: 5 })
+  folds: List<(Edge, Depth, Way)> = [
+    (:right, 1, :forward),
+    (:right, 1, :forward),
+    (:top, 2, :behind),
+    (:left, 1, :behind),
+    (:bottom, 1, :forward),
+    (:right, 1, :behind),
+    (:top, 1, :forward),
+  ]
+
+  for (edge, depth, way) in folds { packet = packet.folded(Fold { edge, depth, way }) }
+  made = puzzle.puzzle_from(sheet.numbered_by(packet), :hard, 3) else panic("it isn't hard")
+  expect made.sheet.numbers[..5] == [15, 14, 19, 17, 18]
+  expect_key_fits(made, :a4)
+}
+
+// The flat sheet, narrowed to this many columns and rows.
+fn narrowed(grid: Grid, columns: Int, rows: Int) -> Packet {
+  var packet = Packet.flat(grid)
+  for _ in columns..grid.columns {
+    packet = packet.folded(Fold { edge: :left, depth: 1, way: :forward })
+  }
+
+  for _ in rows..grid.rows {
+    packet = packet.folded(Fold { edge: :top, depth: 1, way: :forward })
+  }
+
+  packet
+}
+
+// Where a step's arrow goes depends only on its frame's size, the packet's shape and the fold.
+test "every fold of every shape of packet fits in every size of frame" {
+  grid = Grid { columns: 5, rows: 5 }
+  made = samples.with_key_of(each(6..=8), grid, 1)[0]
+  key = draw(made, each(Paper.all))
+  Box { left, top, right, bottom } = box(elements(key, "rect")[0])
+  panel = Panel { corner: Point { x: left, y: top }, width: right - left, height: bottom - top }
+
+  packet = narrowed(grid, each(1..=5), each(1..=5))
+  for fold in packet.possible_folds() {
+    _ = expect_step_fits(group("step", panel.draw(8, made.sheet, packet, fold)).xml(), 8)
   }
 }
 

@@ -186,6 +186,13 @@ pub fn boxes(svg: Str) -> List<Box> {
   found
 }
 
+// The smallest box that holds all that's drawn.
+pub fn extent(svg: Str) -> Box {
+  around(boxes(svg).flat_map(area => {
+    [Point { x: area.left, y: area.top }, Point { x: area.right, y: area.bottom }]
+  }))
+}
+
 // The part of the page that a printer can reach, which is all but a quarter of an inch.
 pub fn printable(svg: Str) -> Box {
   [_, "0", width, height] = attribute(svg, "viewBox").words().list() else panic("no view box")
