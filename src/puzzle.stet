@@ -58,20 +58,52 @@ pub fn puzzle_from(sheet: Sheet, grade: Grade, seed: Int) -> Puzzle? {
 // Changes of direction make the folds unexpected, and scattered numbers hide them.
 fn Puzzle.surprise(self) -> Int { solver.turns(@key) + @sheet.jumps() }
 
+// Makes the puzzles of one grade and size. What it learns for one seed saves work for the next.
+pub type Maker {
+  pub readonly grade: Grade,
+  pub readonly grid: Grid,
+  sheets: List<Sheet>,
+  is_other_grade: List<Bool>,  // for each sheet, as far as is known
+}
+  claim every sheet in @sheets { sheet.grid == @grid }
+
+pub fn Maker.new(grade: Grade, grid: Grid) -> Maker {
+  claim result.grade == grade and result.grid == grid
+
+  sheets = explore.solvable_sheets(grid)
+  Maker { grade, grid, is_other_grade: List.filled(sheets.size, false), sheets }
+}
+
 // Returns none if the grid is too small to have a sheet of this grade.
+pub fn Maker.make(edit self, seed: Int) -> Puzzle? {
+  claim @grade == old @grade and @grid == old @grid
+  claim if result is some(made) {
+    made.grade == @grade and made.sheet.grid == @grid and made.seed == seed
+  }
+
+  var order = List.filled_by(@sheets.size, at => at), rng = random.new(seed)
+  rng.shuffle(edit order)
+
+  var shortlist = List<Puzzle>()
+  for at in order {
+    if @is_other_grade[at] { continue }
+    match puzzle_from(@sheets[at], @grade, seed) {
+      some(puzzle) => shortlist.push(puzzle)
+      none => @is_other_grade[at] = true
+    }
+
+    if shortlist.size == shortlist_size { break }
+  }
+
+  shortlist.max_by(puzzle => puzzle.surprise())
+}
+
+// The puzzle that a seed makes alone, or none if the grid has no sheet of this grade.
 pub fn make(grade: Grade, grid: Grid, seed: Int) -> Puzzle? {
   claim if result is some(made) {
     made.grade == grade and made.sheet.grid == grid and made.seed == seed
   }
 
-  var sheets = explore.solvable_sheets(grid), rng = random.new(seed)
-  rng.shuffle(edit sheets)
-
-  var shortlist = List<Puzzle>()
-  for sheet in sheets {
-    if puzzle_from(sheet, grade, seed) is some(puzzle) { shortlist.push(puzzle) }
-    if shortlist.size == shortlist_size { break }
-  }
-
-  shortlist.max_by(puzzle => puzzle.surprise())
+  var maker = Maker(grade, grid)
+  maker.make(seed)
 }

@@ -1,3 +1,4 @@
+import random
 import ./packet { Side }
 import ./paper_model
 
@@ -96,4 +97,22 @@ test "seeds give varied puzzles that are more surprising than most" {
   picked = List.filled_by(20, seed => made(:hard, grid, seed))
   expect picked.all(puzzle => puzzle.surprise() >= median)
   expect Set.of(picked.map(puzzle => puzzle.sheet)).size >= 15
+}
+
+// Shuffles the sheets themselves, and remembers nothing.
+fn made_plainly(grade: Grade, grid: Grid, seed: Int) -> Puzzle? {
+  var sheets = explore.solvable_sheets(grid), rng = random.new(seed)
+  rng.shuffle(edit sheets)
+  of_grade = sheets.filter_map(sheet => puzzle_from(sheet, grade, seed))
+  of_grade.first_items(8).max_by(puzzle => puzzle.surprise())
+}
+
+test "a seed's puzzle doesn't depend on the seeds that came before it" {
+  grade = each(Grade.all)
+  (columns, rows) = each((2, 2), (2, 5), (3, 3), (4, 3))
+  grid = Grid { columns, rows }
+  var maker = Maker(grade, grid)
+  for seed in [3, 4, 5, -1, 0, Int.max_value(), Int.min_value(), 3] {
+    expect maker.make(seed) == made_plainly(grade, grid, seed)
+  }
 }
