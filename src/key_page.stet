@@ -17,12 +17,16 @@ const pairs_shown = 3
 
 data Panel { corner: Point, width: Int, height: Int }
 
-pub fn draw(puzzle: Puzzle, paper: Paper) -> Text {
+pub fn draw(puzzle: Puzzle, paper: Paper, letter: Str? = none) -> Text {
   columns = max(puzzle.key.size.ceil_div(panel_rows), 2)
   width = content_width / columns
   height = (paper.height - panels_top - pile_room) / panel_rows
 
   var parts = introduction(puzzle), packet = Packet.flat(puzzle.sheet.grid)
+  if letter is some(text) {
+    parts.push(group("letter", [heading(Point { x: -825, y: 220 }, 130, text)]))
+  }
+
   for index, fold in puzzle.key {
     corner = Point {
       x: (gap - content_width) / 2 + index % columns * width,

@@ -236,6 +236,19 @@ test "every fold of every shape of packet fits in every size of frame" {
   }
 }
 
+test "a letter is all that's added to a key, large and clear at its top" {
+  made = samples.folded_at_random(Grid { columns: 5, rows: 5 }, Int.min_value())
+  paper = each(Paper.all)
+  letter = each("A", "BW")
+  (text, plain) = picture.split_letter(draw(made, paper, letter))
+  expect words_of(text) == letter and plain == draw(made, paper)
+
+  area = box(text)
+  expect picture.printable(plain).holds(area)
+  expect boxes(plain).filter(other => other.overlaps(area.grown(20))) == []
+  expect area.bottom < panels_top and area.bottom - area.top >= 120
+}
+
 test "a deep fold is named by its size" {
   expect instruction(Fold { edge: :right, depth: 2, way: :behind })
     == "Fold the right 2 columns behind."

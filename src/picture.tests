@@ -35,6 +35,15 @@ pub fn paths_in(svg: Str, name: Str) -> List<Text> {
   elements(between(svg, "<g class=\"{name}\">", "</g>"), "path").map(path => copy path)
 }
 
+// The text element of a page's one letter, and the page without it.
+pub fn split_letter(svg: Str) -> (Text, Text) {
+  [before, rest] = svg.split_text("<g class=\"letter\">\n").list() else panic("not just one letter")
+  (inside, some(after)) = rest.cut_text("</g>\n") else panic("the letter's group has no end")
+  [letter] = elements(inside, "text") else panic("not just one line")
+  expect boxes(inside).size == 1
+  (letter, "{before}{after}")
+}
+
 // The fill of the rectangle that's drawn last at a point.
 pub fn fill_at(svg: Str, x: Int, y: Int) -> Text {
   var fill = "none"

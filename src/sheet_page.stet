@@ -1,6 +1,6 @@
 // Draws one face of the sheet that a guest is given.
 import markup
-import ./drawing { Paper, Point, faint_ink, heading, ink, label, rectangle, stroke }
+import ./drawing { Paper, Point, faint_ink, group, heading, ink, label, rectangle, stroke }
 import ./puzzle { Puzzle }
 import ./sheet { Face }
 
@@ -10,7 +10,10 @@ const margin = 420
 // The back's tint runs this far past the cut, since a printer never lines two sides up exactly.
 const bleed = 30
 
-pub fn draw(puzzle: Puzzle, face: Face, paper: Paper) -> Text {
+// How far in from the cut a letter stands. That's well over `bleed`, so the back's isn't cut off.
+const letter_inset = 84
+
+pub fn draw(puzzle: Puzzle, face: Face, paper: Paper, letter: Str? = none) -> Text {
   grid = puzzle.sheet.grid
   side =
     min(drawing.content_width / grid.columns, (paper.height - 2 * margin) / grid.rows) / 10 * 10
@@ -45,6 +48,17 @@ pub fn draw(puzzle: Puzzle, face: Face, paper: Paper) -> Text {
       center = corner.moved(column * side + side / 2, row * side + side / 2)
       parts.push(drawing.numeral(center, side, puzzle.sheet.number_at(face, column, row)))
     }
+  }
+
+  // Every puzzle has its letter on the same square, so that its place gives nothing away.
+  if letter is some(text) {
+    on_front = corner.moved(letter_inset, letter_inset)
+    at = match face {
+      :front => on_front
+      :back => Point { ..on_front, x: -on_front.x }
+    }
+
+    parts.push(group("letter", [heading(at, 40, text)]))
   }
 
   footer = Point { x: 0, y: corner.y + height + 260 }

@@ -95,3 +95,26 @@ test "a page is the paper's real size, with x = 0 down its middle" {
   expect draw(made, face, :letter)
     .contains(`width="215.9mm" height="279.4mm" viewBox="-1079.5 0 2159 2794"`)
 }
+
+test "a letter is all that's added, in a corner of one square and right behind that on the back" {
+  made = each_size()
+  paper = each(Paper.all)
+  letter = each("A", "BW")
+  [front, back] = Face.all.map(face => {
+    (text, plain) = picture.split_letter(draw(made, face, paper, letter))
+    expect picture.words_of(text) == letter and plain == draw(made, face, paper)
+
+    // It's clear of the creases and the numbers. The one thing that's under it is the paper.
+    around = box(text).grown(15)
+    expect picture.boxes(plain).filter(area => area.overlaps(around))
+      == [box(only_rectangle(plain))]
+    box(text)
+  }) else panic("not two faces")
+
+  expect back == behind(front)
+
+  // It stays in a quarter of the first square, even if the printer is 3 mm out.
+  border = box(only_rectangle(draw(made, :front, paper)))
+  first = picture.numerals(draw(made, :front, paper))[0]
+  expect Box { ..border, right: first.x, bottom: first.y }.holds(front.grown(30))
+}
