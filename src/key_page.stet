@@ -80,7 +80,7 @@ fn Panel.draw(self, step: Int, sheet: Sheet, packet: Packet, fold: Fold) -> List
     + fold_picture.draw(sheet, packet, fold, center, width, height)
 }
 
-fn instruction(fold: Fold) -> Text {
+pub fn instruction(fold: Fold) -> Text {
   strip = match fold.edge.axis {
     :across => "column"
     :down => "row"

@@ -145,6 +145,13 @@ table character_width(character: Char) -> Int {
 
 pub fn words_of(text: Str) -> Str { text.cut('>').1 else panic("{text} isn't an element") }
 
+// The lines of each entry on a page of hints.
+pub fn hint_entries(svg: Str) -> List<List<Text>> {
+  svg.split_text(`<g class="entry">`)
+    .list()[1..]
+    .map(entry => elements(entry, "text").map(text => copy words_of(text)))
+}
+
 // Where a rectangle, a path or a line of text is drawn.
 pub fn box(element: Str) -> Box {
   match element.cut(' ').0 {
