@@ -8,17 +8,6 @@ import ./samples
 import ./sheet
 import ./sheet_page
 
-fn read_instruction(step: Str) -> Fold {
-  words = between(step, ">Fold the ", ".<").words().list()
-  edge = Edge.from_name(words[0]) else panic("no edge")
-  expect words[words.size - 2].starts_with(if edge is :left | :right { "column" } else { "row" })
-  Fold {
-    edge,
-    depth: if words.size == 3 { 1 } else { picture.whole(words[1]) },
-    way: Way.from_name(words[words.size - 1]) else panic("no way"),
-  }
-}
-
 fn expect_shows(svg: Str, leaves: [Leaf], numbers: [Int]) {
   drawn = picture.numerals(svg).map(numeral => {
     (numeral.number, numeral.turn, picture.fill_at(svg, numeral.x, numeral.y) != "#ffffff")
@@ -96,7 +85,7 @@ fn expect_key_works(made: Puzzle, printed_on: Paper = :letter) {
 
   var paper = paper_model.flat(made.sheet.grid)
   for step in steps {
-    fold = read_instruction(step)
+    fold = picture.read_instruction(step)
     expect_shows(step, paper.piles().map(leaves => leaves[0]), numbers)
     expect_marks(step, fold, paper.rows[0].size, paper.rows.size)
     expect read_side_view(step) == fold.way

@@ -1,5 +1,6 @@
 // Reads a drawn page back, for the tests.
 import ./drawing { Point }
+import ./packet { Edge, Fold, Way }
 
 // A square's number as it's drawn: where its center is, and how far it's rotated.
 pub data Numeral { x: Int, y: Int, turn: Int, number: Int }
@@ -11,6 +12,18 @@ pub fn between(text: Str, start: Str, end: Str) -> Str {
 }
 
 pub fn whole(text: Str) -> Int { text.to_int() else panic("{text} isn't a whole number") }
+
+// The fold that a step of a key asks for.
+pub fn read_instruction(step: Str) -> Fold {
+  words = between(step, ">Fold the ", ".<").words().list()
+  edge = Edge.from_name(words[0]) else panic("no edge")
+  expect words[words.size - 2].starts_with(if edge is :left | :right { "column" } else { "row" })
+  Fold {
+    edge,
+    depth: if words.size == 3 { 1 } else { whole(words[1]) },
+    way: Way.from_name(words[words.size - 1]) else panic("no way"),
+  }
+}
 
 // Where a group's transform puts it, and how far it's rotated.
 fn placement(group: Str) -> (Point, Int) {
