@@ -132,3 +132,219 @@ test "says when there's no such puzzle, or nowhere to save it" with scenarios {
       == CommandResult { exit_code: 1, stderr: "fold-pages: \"taken\": it isn't a folder\n" }
   })
 }
+
+test "saves the two files of the pack that the options name" with scenarios {
+  pack = party.make(:hard, Grid { columns: 4, rows: 3 }, 5, 3) else panic("no pack")
+  name = "party/games/hard-4x3-5-letter-for-3"
+  with_tool(() => {
+    options = "--grade hard --size 4x3 --seed 5 --paper letter --guests 3"
+    expect run_command("party/games {options}").exit_code == 0
+    expect read_file("{name}-guests.html") == pack_files.for_guests(pack, :letter)
+    expect read_file("{name}-host.html") == pack_files.for_host(pack, :letter)
+  })
+}
+
+fn expect_pack(options: Str, name: Str, lines: [Str]) {
+  stdout = "{name}-guests.html\n{name}-host.html\n{lines.join("\n")}\n"
+  with_tool(() => {
+    expect run_command("party {options}") == CommandResult { stdout }
+  })
+}
+
+test "a pack prints its names, and then each letter's seed and number of sheets" with scenarios {
+  lines: List<Str> = ["A: seed 1, 1 sheet", "B: seed 2, 1 sheet", "C: seed 3, 1 sheet"]
+
+  expect_pack("--guests 3 --seed 1", "medium-3x4-1-a4-for-3", lines)
+}
+
+test "the eight easy puzzles are dealt again when they run out" with scenarios {
+  lines: List<Str> = [
+    "A: seed 1, 3 sheets",
+    "B: seed 2, 3 sheets",
+    "C: seed 3, 3 sheets",
+    "D: seed 5, 3 sheets",
+    "E: seed 7, 2 sheets",
+    "F: seed 9, 2 sheets",
+    "G: seed 12, 2 sheets",
+    "H: seed 28, 2 sheets",
+  ]
+
+  expect_pack("--guests 20 --grade easy --seed 1", "easy-3x3-1-a4-for-20", lines)
+}
+
+test "a pack's seeds go up through zero" with scenarios {
+  lines: List<Str> = [
+    "A: seed -2, 1 sheet",
+    "B: seed -1, 1 sheet",
+    "C: seed 1, 1 sheet",
+    "D: seed 3, 1 sheet",
+  ]
+
+  expect_pack(
+    "--guests 4 --grade easy --size 2x2 --seed -2 --paper letter",
+    "easy-2x2--2-letter-for-4",
+    lines,
+  )
+}
+
+test "a pack stops after 300 seeds, and its letters go on past Z" with scenarios {
+  lines: List<Str> = [
+    "A: seed 13, 2 sheets",
+    "B: seed 14, 2 sheets",
+    "C: seed 15, 2 sheets",
+    "D: seed 16, 2 sheets",
+    "E: seed 17, 2 sheets",
+    "F: seed 18, 2 sheets",
+    "G: seed 20, 2 sheets",
+    "H: seed 22, 2 sheets",
+    "I: seed 23, 2 sheets",
+    "J: seed 24, 2 sheets",
+    "K: seed 25, 2 sheets",
+    "L: seed 27, 2 sheets",
+    "M: seed 28, 2 sheets",
+    "N: seed 29, 2 sheets",
+    "O: seed 31, 2 sheets",
+    "P: seed 32, 2 sheets",
+    "Q: seed 35, 2 sheets",
+    "R: seed 38, 2 sheets",
+    "S: seed 41, 2 sheets",
+    "T: seed 42, 2 sheets",
+    "U: seed 45, 2 sheets",
+    "V: seed 48, 2 sheets",
+    "W: seed 50, 2 sheets",
+    "X: seed 51, 2 sheets",
+    "Y: seed 52, 2 sheets",
+    "Z: seed 53, 2 sheets",
+    "AA: seed 59, 2 sheets",
+    "AB: seed 60, 2 sheets",
+    "AC: seed 63, 2 sheets",
+    "AD: seed 64, 2 sheets",
+    "AE: seed 70, 2 sheets",
+    "AF: seed 72, 2 sheets",
+    "AG: seed 76, 2 sheets",
+    "AH: seed 84, 2 sheets",
+    "AI: seed 95, 2 sheets",
+    "AJ: seed 97, 2 sheets",
+    "AK: seed 115, 2 sheets",
+    "AL: seed 123, 2 sheets",
+    "AM: seed 128, 2 sheets",
+    "AN: seed 129, 2 sheets",
+    "AO: seed 130, 2 sheets",
+    "AP: seed 150, 2 sheets",
+    "AQ: seed 153, 2 sheets",
+    "AR: seed 157, 2 sheets",
+    "AS: seed 192, 2 sheets",
+    "AT: seed 194, 2 sheets",
+    "AU: seed 208, 2 sheets",
+    "AV: seed 228, 1 sheet",
+    "AW: seed 260, 1 sheet",
+    "AX: seed 269, 1 sheet",
+    "AY: seed 275, 1 sheet",
+    "AZ: seed 303, 1 sheet",
+    "BA: seed 312, 1 sheet",
+  ]
+
+  expect_pack("--guests 100 --grade hard --size 3x3 --seed 13", "hard-3x3-13-a4-for-100", lines)
+}
+
+test "a pack stops after the largest seed" with scenarios {
+  lines: List<Str> = [
+    "A: seed 9223372036854775806, 2 sheets",
+    "B: seed 9223372036854775807, 1 sheet",
+  ]
+
+  expect_pack(
+    "--guests 3 --grade hard --seed 9223372036854775806",
+    "hard-4x4-9223372036854775806-a4-for-3",
+    lines,
+  )
+}
+
+test "a pack can be for one guest" with scenarios {
+  lines: List<Str> = ["A: seed 7, 1 sheet"]
+
+  expect_pack(
+    "--guests 1 --grade hard --size 4x5 --seed 7 --paper letter",
+    "hard-4x5-7-letter-for-1",
+    lines,
+  )
+}
+
+test "a seed that the command chose makes the same pack again" with scenarios {
+  with_tool(() => {
+    first = run_command("first --guests 3")
+    names = first.stdout.lines()[..2]
+    seed = names[0].split('-').list()[2]
+    expect first.stdout.lines()[2] == "A: seed {seed}, 1 sheet"
+    expect run_command("second --guests 3 --seed {seed}") == first
+    for name in names {
+      expect read_file("first/{name}") is not none
+      expect read_file("second/{name}") == read_file("first/{name}")
+    }
+  })
+}
+
+test "a pack replaces only its own two files" with scenarios {
+  runs = [
+    "--grade easy --size 2x3 --seed 1 --guests 9",
+    "--grade easy --size 2x3 --seed 1 --guests 10",
+    "--grade medium --size 2x3 --seed 1 --guests 9",
+    "--grade easy --size 3x2 --seed 1 --guests 9",
+    "--grade easy --size 2x3 --seed -1 --guests 9",
+    "--grade easy --size 2x3 --seed 1 --guests 9 --paper letter",
+    "--grade easy --size 2x3 --seed 1",
+  ]
+
+  with_tool(() => {
+    var names = Set<Text>()
+    for options in runs {
+      for line in run_command("party {options}").stdout.lines() {
+        if not line.contains(": seed ") { expect names.add(line) }
+      }
+    }
+
+    for name in names { write_file("party/{name}", "spoiled") }
+    expect run_command("party {runs[0]}").exit_code == 0
+    expect names.keys().filter(name => read_file("party/{name}") != "spoiled")
+      == ["easy-2x3-1-a4-for-9-guests.html", "easy-2x3-1-a4-for-9-host.html"]
+  })
+}
+
+test "both files of a pack are saved even if nobody reads their names" with scenarios {
+  with_tool(() => {
+    command = start_command("party --seed 1 --guests 2")
+    command.close_output()
+    expect command.wait_for_exit(10s) == 141
+
+    for name in run_command("read --seed 1 --guests 2").stdout.lines()[..2] {
+      expect read_file("party/{name}") is not none
+      expect read_file("party/{name}") == read_file("read/{name}")
+    }
+  })
+}
+
+test "a pack that can't save either of its files prints nothing" with scenarios {
+  file = "party/medium-3x4-1-a4-for-2-{each("guests", "host")}.html"
+  with_tool(() => {
+    write_file("{file}/notes", "a folder has the file's name")
+    expect run_command("party --seed 1 --guests 2")
+      == CommandResult { exit_code: 1, stderr: "fold-pages: \"{file}\": it's a folder\n" }
+  })
+}
+
+test "refuses a number of guests that isn't from 1 to 100" with scenarios {
+  guests = each("0", "101", "-1", "2.5", "many", "99999999999999999999")
+  with_tool(() => {
+    result = run_command("party --guests {guests} --seed 1")
+    expect result.exit_code == 2 and result.stdout == "" and result.stderr.contains("guests")
+  })
+}
+
+test "refuses a pack of a size that has no sheet of its grade" with scenarios {
+  with_tool(() => {
+    expect run_command("out --grade hard --size 2x4 --guests 5") == CommandResult {
+      exit_code: 2,
+      stderr: "fold-pages: no 2x4 sheet is hard; try 3x3 or larger\n",
+    }
+  })
+}
