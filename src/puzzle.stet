@@ -64,14 +64,31 @@ pub type Maker {
   pub readonly grid: Grid,
   sheets: List<Sheet>,
   is_other_grade: List<Bool>,  // for each sheet, as far as is known
+  solved: Map<Int, Puzzle>,    // the puzzles that have been made, by their positions in `sheets`
 }
   claim every sheet in @sheets { sheet.grid == @grid }
+  claim every _, puzzle in @solved { puzzle.grade == @grade and puzzle.sheet.grid == @grid }
 
 pub fn Maker.new(grade: Grade, grid: Grid) -> Maker {
   claim result.grade == grade and result.grid == grid
 
   sheets = explore.solvable_sheets(grid)
-  Maker { grade, grid, is_other_grade: List.filled(sheets.size, false), sheets }
+  Maker { grade, grid, is_other_grade: List.filled(sheets.size, false), sheets, solved: Map() }
+}
+
+// Makes a puzzle of one of the sheets, if it's of this grade. No sheet is solved twice.
+fn Maker.puzzle_at(edit self, at: Int, seed: Int) -> Puzzle? {
+  claim @grade == old @grade and @grid == old @grid
+  claim if result is some(made) {
+    made.grade == @grade and made.sheet.grid == @grid and made.seed == seed
+  }
+
+  if @is_other_grade[at] { return none }
+  if @solved.get(at) is some(known) { return Puzzle { ..known, seed } }
+
+  made = puzzle_from(@sheets[at], @grade, seed)
+  if made is some(puzzle) { @solved[at] = puzzle } else { @is_other_grade[at] = true }
+  made
 }
 
 // Returns none if the grid is too small to have a sheet of this grade.
@@ -86,12 +103,7 @@ pub fn Maker.make(edit self, seed: Int) -> Puzzle? {
 
   var shortlist = List<Puzzle>()
   for at in order {
-    if @is_other_grade[at] { continue }
-    match puzzle_from(@sheets[at], @grade, seed) {
-      some(puzzle) => shortlist.push(puzzle)
-      none => @is_other_grade[at] = true
-    }
-
+    if @puzzle_at(at, seed) is some(puzzle) { shortlist.push(puzzle) }
     if shortlist.size == shortlist_size { break }
   }
 
