@@ -3,12 +3,13 @@
 `fold-pages` makes a party puzzle that takes one sheet of paper for each guest: a grid of numbered
 squares, to be folded along its creases into one pile that reads 1, 2, 3 and so on. It tries every
 way to fold the grid, picks a surprising one, and saves the sheet's front and back, and a key that
-draws each fold, as three SVG files.
+draws each fold, as three SVG files. Or it makes a pack for a whole party, as two HTML files.
 
 ## Running it
     stet build                                   # writes tmp/main
     tmp/main party                               # a new medium puzzle, in the folder party
     tmp/main party --grade hard --size 4x5 --seed 7 --paper letter
+    tmp/main party --guests 20                   # a pack for twenty guests
 
 It prints the names of the files, such as `hard-4x5-7-letter-front.svg`. The name has all that you
 need to make that puzzle again. A size is columns by rows, each from 2 to 5, and the paper is `a4`
@@ -24,10 +25,26 @@ Open the files in a browser, and print the front and the back on the two sides o
 and turning it over on its long edge. Guests cut out the grid, and the rules are in its margin. Keep
 the key to yourself.
 
+## A party pack
+`--guests N`, for N from 1 to 100, makes a different puzzle for each guest, from the seed and those
+after it, and gives each a letter. If 300 seeds don't make enough, as when there are only the eight
+easy sheets, the puzzles are dealt again from A. The largest pack takes about 5 seconds.
+
+    $ tmp/main party --guests 3 --seed 1
+    medium-3x4-1-a4-for-3-guests.html
+    medium-3x4-1-a4-for-3-host.html
+    A: seed 1, 1 sheet
+    B: seed 2, 1 sheet
+    C: seed 3, 1 sheet
+
+Print the guests' file from a browser as one two-sided job, at 100% and turning on the long edge.
+Each sheet has its letter in a corner, inside the cut. The host's file is for you. It lists each
+letter's hints, to read out one at a time to a guest who's stuck, and then has each letter's key.
+
 ## How sure it is
 Here a *solution* starts from the front, ends with 1 on top, never turns the packet over and never
 moves more than half of it. The proofs are about the puzzles that the program finishes making. They
-stop before anything is drawn, and don't say that it finds a puzzle.
+don't look inside a drawing, and don't say that it finds a puzzle.
 
 **Proved,** on every grid:
 - After any folds, no square is lost, the paper isn't torn, no two squares fill the same space, and
@@ -44,9 +61,16 @@ stop before anything is drawn, and don't say that it finds a puzzle.
 - A puzzle has the grade, size and seed that it was made for. Reading those from the command line is
   only tested.
 - The number that's looked up for a square's back is the one on its front.
+- No two of a pack's puzzles have the same numbers in the same places, or the same letter. No puzzle
+  is dealt twice until all that were kept have been dealt. Which seeds are kept is only tested.
+- The guests' pages are each guest's front and then the same puzzle's back, and each puzzle has one
+  key. All three are drawn from that puzzle and its letter. What the drawings show, and joining them
+  into a file, are only tested.
+- The folds that are chosen as hints are a key's first two, but never its last. Wording them and
+  listing them under the right letter are only tested.
 - A run that exits with 2 writes nothing.
-- No name is printed until the saving is over, so a closed pipe, as with `| head -1`, can't cost you
-  a page.
+- No name or letter is printed until the saving is over, so a closed pipe, as with `| head -1`,
+  can't cost you a page.
 
 **Checked on every run,** and it's proved that no puzzle skips the check:
 - A sheet is graded easy if its numbers snake as an accordion's do, and never otherwise.
@@ -66,6 +90,17 @@ stop before anything is drawn, and don't say that it finds a puzzle.
 - For those sheets and keys, everything lies a quarter of an inch inside the page, including the
   finished pile, and each step keeps to its own frame. The widths of words are estimated from
   Helvetica's, so a much wider font could overflow.
+- A fold's arrow keeps 2 mm from the side view and its label, for every fold of every shape of
+  packet, in every size of frame.
 - The same options and seed make the same files. For at least one seed of each grade and size, the
   front's numbers are compared with a record of them, so that new keys go on fitting printed sheets.
-- A run leaves other puzzles' files alone, and exits with 1 if it can't save its own.
+  For six puzzles, so are the bytes of the front and the back.
+- A pack keeps the puzzles that its seeds make alone, and stops when it should. This is compared
+  with a plain version on small grids. The largest pack of each grade takes under 30 seconds.
+- In a few packs, each guest's letter is read from the file, and leads to one key whose words solve
+  that sheet, and to hints that begin that key. On every size and both papers, the letter is all
+  that's added to a sheet, and lies clear of the number, the creases and the cut.
+- Printed to PDF by Chromium, a pack has one side for each page, and its backs are centered and at
+  true size. That's done by slow/print_packs.py, which has to be run by hand. No other browser has
+  been tried, and no real printer.
+- A run leaves other puzzles' and packs' files alone, and exits with 1 if it can't save its own.
