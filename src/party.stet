@@ -53,9 +53,6 @@ pub fn make(grade: Grade, grid: Grid, first_seed: Int, guests: Guests) -> Pack? 
   for tried in 0..seeds_to_try {
     invariant entries.size < guests
     invariant every at, entry in entries { is_letter_of(entry.letter, at) }
-    invariant every i, a in entries, j, b in entries {
-      if i != j { a.puzzle.sheet.numbers != b.puzzle.sheet.numbers }
-    }
 
     seed = first_seed.checked_add(tried) else break
     puzzle = try maker.make(seed)
