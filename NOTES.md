@@ -1,7 +1,9 @@
 # Notes
 
 ## Open questions about the spec
-None.
+- A heading is to be whole, on one line and in today's lettering, but 60 characters of that are
+  about twice as wide as the paper. Rule 9 wins, so a heading that might not fit is set smaller.
+  Would the owner rather have a shorter limit, or two lines?
 
 ## Rules that must always hold
 1. If I follow the key, I end with one pile that reads 1, 2, 3 and so on from the top, with every
@@ -18,8 +20,8 @@ None.
    packet over and never move more than half of it.
 8. A hard sheet takes me at least three switches however I solve it, and a medium one can be solved
    with one or two.
-9. All of each page fits on the paper that I chose, including every step of the key and its
-   finished pile.
+9. All of each page fits on the paper that I chose, including the whole of its heading, every step
+   of the key and its finished pile.
 10. All of a run's files are saved before anything is printed, so I get my key even if nothing reads
     the names.
 11. No two letters in a pack have the same sheet, and no puzzle is dealt twice until every kept one
@@ -29,6 +31,9 @@ None.
 13. Printed two-sided, every piece of paper has one puzzle's front with its own back right behind
     it.
 14. The guests' file gives away no fold, and no hint gives a key's last fold.
+15. A title changes only the headings. The grid, the numbers, the letters, the hints and the key's
+    steps are the same as without it, and so are the files' names and all that's printed.
+16. Whatever title is accepted, the files open in a browser and show it as plain text.
 
 ## Other rules that a user would notice
 - There are no tucks. A fold takes every layer that lies on one side of a crease, and lays it on the
@@ -50,9 +55,18 @@ None.
   square whatever the puzzle, so its place tells nothing.
 - A puzzle's hints are its number of folds, then its first fold, then its second. A key of two folds
   has no third hint. Each page of hints says how to hold the sheet.
+- A heading keeps its usual size unless it might run off the page, or into a key's letter. Then it's
+  set just small enough, on the same baseline. Its width is estimated for a wide font, so it may
+  leave room to spare. A pile of more than three accents on one letter makes it smaller too.
+- A title is refused if it's only spaces of any kind, including no-break and zero-width ones.
+  Unicode's line and paragraph separators count as line breaks. Bytes that aren't UTF-8, U+FFFE and
+  U+FFFF are refused too, since no page could show them as typed.
+- Whatever follows `--title` is the title, even if it starts with a dash.
+- A title in a right-to-left script makes its whole heading run from the right.
+- A browser's tab still says "Fold the Pages in Order", whatever the title.
 - Any pack takes under 30 seconds.
-- A run replaces only the files of the same puzzle on the same paper, or a pack's own two, so a
-  folder can hold many.
+- A run replaces only the files of the same puzzle on the same paper, or a pack's own two, whatever
+  title they had, so a folder can hold many.
 - A bad option, such as a number of guests that isn't from 1 to 100, or a size that has no sheet of
   the grade, exits with 2 and writes nothing. A file that can't be saved exits with 1 and prints
   nothing on standard output, though the files saved before it stay.
