@@ -1,6 +1,7 @@
 // Draws the host's list of hints, with an entry for each puzzle of a pack.
 import markup
 import ./drawing { Paper, Point, content_width, faint_ink, group, heading, label, stroke }
+import ./headline { usual_title }
 import ./key_page
 import ./packet { Fold }
 import ./party { Entry }
@@ -30,13 +31,13 @@ fn hints(key: [Fold]) -> List<Text> {
 }
 
 // As many pages as the entries need.
-pub fn draw(entries: [Entry], paper: Paper) -> List<Text> {
+pub fn draw(entries: [Entry], paper: Paper, title: Str = usual_title) -> List<Text> {
   per_page = (paper.height - list_top - bottom_margin) / entry_height
-  entries.chunks(per_page).map(listed => page(listed, paper))
+  entries.chunks(per_page).map(listed => page(listed, paper, title))
 }
 
-fn page(entries: [Entry], paper: Paper) -> Text {
-  var parts = introduction()
+fn page(entries: [Entry], paper: Paper, title: Str) -> Text {
+  var parts = introduction(title)
   for index, entry in entries {
     parts.push(group("entry", row(entry, list_top + index * entry_height)))
   }
@@ -44,7 +45,7 @@ fn page(entries: [Entry], paper: Paper) -> Text {
   drawing.page(paper, "Fold the Pages in Order: hints", parts)
 }
 
-fn introduction() -> List<Html> {
+fn introduction(title: Str) -> List<Html> {
   lines = [
     "Find the letter that's in the corner of the guest's sheet, and read out one hint at a time.",
     "Open the sheet flat, and hold it with the white front facing you and its numbers upright.",
@@ -52,7 +53,7 @@ fn introduction() -> List<Html> {
     "forward goes toward you, on top of the rest, and behind goes underneath.",
   ]
 
-  var parts: List<Html> = [heading(Point { x: 0, y: 180 }, 72, "Fold the Pages in Order: hints")]
+  var parts: List<Html> = [headline.draw(180, 72, "{title}: hints")]
   for index, line in lines {
     parts.push(label(Point { x: 0, y: 260 + index * 48 }, 34, line))
   }

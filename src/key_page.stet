@@ -2,6 +2,7 @@
 import markup
 import ./drawing { Paper, Point, content_width, faint_ink, group, heading, label, rectangle }
 import ./fold_picture
+import ./headline { usual_title }
 import ./packet { Fold, Packet }
 import ./puzzle { Puzzle }
 import ./sheet { Sheet }
@@ -17,12 +18,12 @@ const pairs_shown = 3
 
 data Panel { corner: Point, width: Int, height: Int }
 
-pub fn draw(puzzle: Puzzle, paper: Paper, letter: Str? = none) -> Text {
+pub fn draw(puzzle: Puzzle, paper: Paper, letter: Str? = none, title: Str = usual_title) -> Text {
   columns = max(puzzle.key.size.ceil_div(panel_rows), 2)
   width = content_width / columns
   height = (paper.height - panels_top - pile_room) / panel_rows
 
-  var parts = introduction(puzzle), packet = Packet.flat(puzzle.sheet.grid)
+  var parts = introduction(puzzle, title), packet = Packet.flat(puzzle.sheet.grid)
   if letter is some(text) {
     parts.push(group("letter", [heading(Point { x: -825, y: 220 }, 130, text)]))
   }
@@ -43,9 +44,9 @@ pub fn draw(puzzle: Puzzle, paper: Paper, letter: Str? = none) -> Text {
   drawing.page(paper, "Fold the Pages in Order: key", parts)
 }
 
-fn introduction(puzzle: Puzzle) -> List<Html> {
+fn introduction(puzzle: Puzzle, title: Str) -> List<Html> {
   [
-    heading(Point { x: 0, y: 180 }, 72, "Fold the Pages in Order: the key"),
+    headline.draw(180, 72, "{title}: the key"),
     label(Point { x: 0, y: 240 }, 34, puzzle.label(), faint_ink),
     label(
       Point { x: 0, y: 310 },

@@ -1,47 +1,48 @@
 // Puts a pack's pages in order, in one file for the guests and one for the host.
 import markup
 import ./drawing { Paper }
+import ./headline { usual_title }
 import ./hint_page
 import ./key_page
 import ./party { Pack }
 import ./sheet_page
 
-pub fn for_guests(pack: Pack, paper: Paper) -> Text {
-  document(paper, "Fold the Pages in Order: the guests' sheets", guest_pages(pack, paper))
+pub fn for_guests(pack: Pack, paper: Paper, title: Str = usual_title) -> Text {
+  document(paper, "Fold the Pages in Order: the guests' sheets", guest_pages(pack, paper, title))
 }
 
-pub fn for_host(pack: Pack, paper: Paper) -> Text {
-  pages = hint_page.draw(pack.entries, paper) + key_pages(pack, paper)
+pub fn for_host(pack: Pack, paper: Paper, title: Str = usual_title) -> Text {
+  pages = hint_page.draw(pack.entries, paper, title) + key_pages(pack, paper, title)
   document(paper, "Fold the Pages in Order: the host's hints and keys", pages)
 }
 
-fn guest_pages(pack: Pack, paper: Paper) -> List<Text> {
+fn guest_pages(pack: Pack, paper: Paper, title: Str) -> List<Text> {
   // Each piece of paper has its guest's front, and then the same puzzle's back.
   claim result.size == 2 * pack.guests
   claim every guest in 0..pack.guests {
     entry = pack.entries[guest % pack.entries.size]
-    result[2 * guest] == sheet_page.draw(entry.puzzle, :front, paper, entry.letter)
-      and result[2 * guest + 1] == sheet_page.draw(entry.puzzle, :back, paper, entry.letter)
+    result[2 * guest] == sheet_page.draw(entry.puzzle, :front, paper, entry.letter, title)
+      and result[2 * guest + 1] == sheet_page.draw(entry.puzzle, :back, paper, entry.letter, title)
   }
 
   var pages = List<Text>()
   for at in pack.deal() {
     entry = pack.entries[at]
-    pages.push(sheet_page.draw(entry.puzzle, :front, paper, entry.letter))
-    pages.push(sheet_page.draw(entry.puzzle, :back, paper, entry.letter))
+    pages.push(sheet_page.draw(entry.puzzle, :front, paper, entry.letter, title))
+    pages.push(sheet_page.draw(entry.puzzle, :back, paper, entry.letter, title))
   }
 
   pages
 }
 
-fn key_pages(pack: Pack, paper: Paper) -> List<Text> {
+fn key_pages(pack: Pack, paper: Paper, title: Str) -> List<Text> {
   // Each puzzle has one key, which has the letter that's on its sheets.
   claim result.size == pack.entries.size
   claim every at, entry in pack.entries {
-    result[at] == key_page.draw(entry.puzzle, paper, entry.letter)
+    result[at] == key_page.draw(entry.puzzle, paper, entry.letter, title)
   }
 
-  pack.entries.map(entry => key_page.draw(entry.puzzle, paper, entry.letter))
+  pack.entries.map(entry => key_page.draw(entry.puzzle, paper, entry.letter, title))
 }
 
 // A browser rounds the paper's size. A page that ran over by a hair would be shrunk, or followed by

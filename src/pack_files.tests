@@ -2,7 +2,7 @@
 import ./packet { Grid, Side }
 import ./paper_model
 import ./party { Guests }
-import ./picture { Numeral, between, numerals, split_letter, words_of }
+import ./picture { Numeral, between, numerals, split_headline, split_letter, words_of }
 import ./puzzle { Grade }
 
 // The pictures of a file, which are all that its body holds.
@@ -96,5 +96,35 @@ test "a file is set to print on its paper, a page to a side" {
     expect head.contains(`<meta charset="utf-8">`) and head.contains("break-before: page")
     expect head.contains("size: {size}; margin: 0") and head.contains("height: {height}mm;")
     for svg in pages_of(file) { expect svg.contains("size: {size};") }
+  }
+}
+
+// Nothing but the heading's words may differ.
+fn expect_headed(titled: Str, plain: Str, words: Str) {
+  (line, rest) = split_headline(titled)
+  (usual_line, usual_rest) = split_headline(plain)
+  expect words_of(line) == words
+  expect line.cut('>').0 == usual_line.cut('>').0 and rest == usual_rest
+}
+
+test "a title heads every front, key and page of hints, and changes nothing else" {
+  pack = each_pack()
+  paper = each(Paper.all)
+  (title, written) = each(("Sam is 40", "Sam is 40"), ("Tom & Jo <3", "Tom &amp; Jo &lt;3"))
+
+  guests = pages_of(for_guests(pack, paper, title))
+  plain_guests = pages_of(for_guests(pack, paper))
+  expect guests.size == plain_guests.size
+  for front in 0..guests.size by 2 {
+    expect_headed(guests[front], plain_guests[front], written)
+    expect guests[front + 1] == plain_guests[front + 1]
+  }
+
+  host = pages_of(for_host(pack, paper, title))
+  plain_host = pages_of(for_host(pack, paper))
+  expect host.size == plain_host.size
+  for at, page in host {
+    kind = if at < host.size - pack.entries.size { "hints" } else { "the key" }
+    expect_headed(page, plain_host[at], "{written}: {kind}")
   }
 }

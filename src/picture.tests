@@ -57,6 +57,14 @@ pub fn split_letter(svg: Str) -> (Text, Text) {
   (letter, "{before}{after}")
 }
 
+// The text element that heads a page, and the page without it.
+pub fn split_headline(svg: Str) -> (Text, Text) {
+  (before, some(rest)) = svg.cut_text("<text ") else panic("there's no text")
+  (inside, some(after)) = rest.cut_text("</text>\n") else panic("the text has no end")
+  expect inside.contains("Georgia") and not inside.contains("<")
+  ("text {inside}", "{before}{after}")
+}
+
 // The fill of the rectangle that's drawn last at a point.
 pub fn fill_at(svg: Str, x: Int, y: Int) -> Text {
   var fill = "none"

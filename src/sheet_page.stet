@@ -1,6 +1,7 @@
 // Draws one face of the sheet that a guest is given.
 import markup
 import ./drawing { Paper, Point, faint_ink, group, heading, ink, label, rectangle, stroke }
+import ./headline { usual_title }
 import ./puzzle { Puzzle }
 import ./sheet { Face }
 
@@ -13,7 +14,13 @@ const bleed = 30
 // How far in from the cut a letter stands. That's well over `bleed`, so the back's isn't cut off.
 const letter_inset = 84
 
-pub fn draw(puzzle: Puzzle, face: Face, paper: Paper, letter: Str? = none) -> Text {
+pub fn draw(
+  puzzle: Puzzle,
+  face: Face,
+  paper: Paper,
+  letter: Str? = none,
+  title: Str = usual_title,
+) -> Text {
   grid = puzzle.sheet.grid
   side =
     min(drawing.content_width / grid.columns, (paper.height - 2 * margin) / grid.rows) / 10 * 10
@@ -25,7 +32,7 @@ pub fn draw(puzzle: Puzzle, face: Face, paper: Paper, letter: Str? = none) -> Te
   tint = drawing.tint(face)
   match face {
     :front => {
-      parts.append(instructions(grid.squares(), corner.y, corner.y + height))
+      parts.append(instructions(title, grid.squares(), corner.y, corner.y + height))
       parts.push(rectangle(corner, width, height, tint, outline: ink))
     }
     :back => {
@@ -68,11 +75,11 @@ pub fn draw(puzzle: Puzzle, face: Face, paper: Paper, letter: Str? = none) -> Te
 
 fn crease(path: Str) -> Html { stroke(path, faint_ink, 4, :dotted) }
 
-fn instructions(squares: Int, grid_top: Int, grid_bottom: Int) -> List<Html> {
+fn instructions(title: Str, squares: Int, grid_top: Int, grid_bottom: Int) -> List<Html> {
   above = Point { x: 0, y: grid_top }
   below = Point { x: 0, y: grid_bottom }
   [
-    heading(above.moved(0, -170), 104, "Fold the Pages in Order"),
+    headline.draw(grid_top - 170, 104, title),
     label(
       above.moved(0, -76),
       46,
