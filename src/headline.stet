@@ -1,9 +1,31 @@
 // The line that heads a page, which shows the party's title.
 import markup
 import ./drawing { Point }
+import ./lettering
 
 pub const usual_title: Str = "Fold the Pages in Order"
 
-pub fn draw(baseline: Int, size: Int, text: Str) -> Html {
-  drawing.heading(Point { x: 0, y: baseline }, size, text)
+// A line this wide keeps a quarter of an inch inside either paper.
+pub const full_room = 1950
+
+// Full-size lettering has room above and below it for this many accents on one letter.
+const usual_pile = 3
+
+// One centered line, in lettering of this size, or smaller if it wouldn't fit in `room`.
+pub fn draw(baseline: Int, size: Int, text: Str, room: Int = full_room) -> Html {
+  for_accents = size * usual_pile / max(lettering.tallest_pile(text), usual_pile)
+  fitted = fitted_size(for_accents, lettering.width(text), room)
+  drawing.heading(Point { x: 0, y: baseline }, fitted, text)
+}
+
+// `width` is in hundredths of the size.
+fn fitted_size(size: Int, width: Int, room: Int) -> Int {
+  require size >= 0 and room >= 0
+
+  // The line fits, and is made no smaller than it has to be.
+  claim result * width <= 100 * room
+  claim result <= size
+  claim result == size or (result + 1) * width > 100 * room
+
+  if size * width <= 100 * room { size } else { 100 * room / width }
 }

@@ -3,6 +3,7 @@ import markup
 import ./drawing { Paper, Point, content_width, faint_ink, group, heading, label, rectangle }
 import ./fold_picture
 import ./headline { usual_title }
+import ./lettering
 import ./packet { Fold, Packet }
 import ./puzzle { Puzzle }
 import ./sheet { Sheet }
@@ -12,6 +13,11 @@ const pile_room = 370  // below the panels
 const panel_rows = 3
 const gap = 24
 const side_view_room = 140  // down a panel's right side
+
+// A pack's letter stands to the left of the heading, and this far from it at least.
+const letter_x = -825
+const letter_size = 130
+const letter_gap = 20
 
 // A caption has room for this many pairs of numbers.
 const pairs_shown = 3
@@ -23,9 +29,10 @@ pub fn draw(puzzle: Puzzle, paper: Paper, letter: Str? = none, title: Str = usua
   width = content_width / columns
   height = (paper.height - panels_top - pile_room) / panel_rows
 
-  var parts = introduction(puzzle, title), packet = Packet.flat(puzzle.sheet.grid)
+  var parts = introduction(puzzle, title, heading_room(letter))
+  var packet = Packet.flat(puzzle.sheet.grid)
   if letter is some(text) {
-    parts.push(group("letter", [heading(Point { x: -825, y: 220 }, 130, text)]))
+    parts.push(group("letter", [heading(Point { x: letter_x, y: 220 }, letter_size, text)]))
   }
 
   for index, fold in puzzle.key {
@@ -44,9 +51,15 @@ pub fn draw(puzzle: Puzzle, paper: Paper, letter: Str? = none, title: Str = usua
   drawing.page(paper, "Fold the Pages in Order: key", parts)
 }
 
-fn introduction(puzzle: Puzzle, title: Str) -> List<Html> {
+fn heading_room(letter: Str?) -> Int {
+  text = letter else return headline.full_room
+  letter_right = letter_x + (lettering.width(text) * letter_size).ceil_div(200)
+  2 * (-letter_right - letter_gap)
+}
+
+fn introduction(puzzle: Puzzle, title: Str, room: Int) -> List<Html> {
   [
-    headline.draw(180, 72, "{title}: the key"),
+    headline.draw(180, 72, "{title}: the key", room),
     label(Point { x: 0, y: 240 }, 34, puzzle.label(), faint_ink),
     label(
       Point { x: 0, y: 310 },

@@ -1,0 +1,79 @@
+import ./hint_page
+import ./key_page
+import ./packet { Grid }
+import ./party
+import ./picture { attribute, split_headline, whole, words_of }
+import ./drawing { Paper }
+import ./sheet_page
+
+fn size_of(svg: Str) -> Int { whole(attribute(split_headline(svg).0, "font-size")) }
+
+// A front, a lone key, a key with the widest letter, and a page of hints.
+fn pages(title: Str, paper: Paper) -> List<Text> {
+  pack = party.make(:easy, Grid { columns: 2, rows: 2 }, 1, 1) else panic("no pack")
+  made = pack.entries[0].puzzle
+  [
+    sheet_page.draw(made, :front, paper, title: title),
+    key_page.draw(made, paper, title: title),
+    key_page.draw(made, paper, "BW", title),
+    hint_page.draw(pack.entries, paper, title)[0],
+  ]
+}
+
+test "a title that fits keeps the usual lettering" {
+  title = each(
+    usual_title,
+    "X",
+    "Zoë's \"fête\" 1/2",
+    "С днём рождения!",
+    "生日快乐 🎉",
+    "عيد ميلاد سعيد",
+    "สุขสันต์วันเกิด",
+    "Sam{" ".repeat(55)}40",
+  )
+
+  expect pages(title, each(Paper.all)).map(svg => size_of(svg)) == [104, 72, 72, 72]
+}
+
+test "a title is set smaller only on the pages where it doesn't fit" {
+  [front, key, lettered_key, hints] = pages("Happy fortieth birthday to our Sam", :a4)
+      .map(svg => size_of(svg))
+    else panic("not four pages")
+  expect 90 < front < 104 and key == 72 and 50 < lettered_key < 72 and hints == 72
+}
+
+test "a title of any length is whole, in its place, on the paper and clear of a key's letter" {
+  // Each width is the greatest that's known of a real font, in thousandths of its size.
+  (sign, width) = each(("W", 1126), ("n", 727), ("i", 380), ("Ж", 1312), ("生", 1000), ("🎉", 1245))
+  title = sign.repeat(each(1..=60))
+  paper = each(Paper.all)
+  endings = [("", 0), (": the key", 4800), (": the key", 4800), (": hints", 3576)]
+  usual_pages = pages(usual_title, paper)
+  for at, svg in pages(title, paper) {
+    (line, rest) = split_headline(svg)
+    (usual_line, usual_rest) = split_headline(usual_pages[at])
+    expect words_of(line) == title + endings[at].0 and rest == usual_rest
+    expect ["x", "y", "fill", "font-family", "font-weight"].all(name => {
+      attribute(line, name) == attribute(usual_line, name)
+    })
+
+    // The letter BW ends at -696 in DejaVu Serif.
+    reach = (title.char_count() * width + endings[at].1) * size_of(svg) / 2000
+    expect reach <= if at == 2 { 696 - 20 } else { picture.printable(svg).right }
+    expect size_of(svg) >= 15
+  }
+}
+
+test "even the longest signs leave a heading some size" {
+  for svg in pages("\u{fdfd}".repeat(60), :a4) { expect size_of(svg) >= 1 }
+}
+
+test "a tall pile of accents stays on the paper" {
+  accents = each(1..=59)
+  for svg in pages("a" + "\u{301}".repeat(accents), each(Paper.all)) {
+    // A letter is three quarters of its size tall, and each accent adds a quarter.
+    baseline = whole(attribute(split_headline(svg).0, "y"))
+    expect baseline - (3 + accents) * size_of(svg) / 4 >= picture.printable(svg).top
+    expect size_of(svg) >= if accents <= 3 { 72 } else { 3 }
+  }
+}
