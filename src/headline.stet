@@ -1,9 +1,25 @@
 // The line that heads a page, which shows the party's title.
 import markup
+import unicode
 import ./drawing { Point }
 import ./lettering
 
 pub const usual_title: Str = "Fold the Pages in Order"
+
+const longest_title = 60
+
+// Returns none unless a page can show just what was typed.
+pub fn read_title(typed: [u8]) -> Text? {
+  text = try typed.utf8()
+  if text.is_blank() or text.char_count() > longest_title { return none }
+  if not text.char_list().all(character => can_be_shown(character)) { return none }
+  text
+}
+
+fn can_be_shown(character: Char) -> Bool {
+  if character is '\u{fffe}' | '\u{ffff}' { return false }  // XML has no way to write these.
+  unicode.category(character) is not :control | :line_separator | :paragraph_separator
+}
 
 // A line this wide keeps a quarter of an inch inside either paper.
 pub const full_room = 1950

@@ -1,7 +1,9 @@
 // The command: reads the options, makes a puzzle or a party pack, and saves its pages.
 import cli
 import io
+import system
 import ./drawing { Paper }
+import ./headline
 import ./key_page
 import ./pack_files
 import ./packet { Grid }
@@ -17,6 +19,7 @@ data Options {
   seed: Int?,  // the same seed makes the same puzzle (default: a random one)
   paper: Paper = :a4,  // the paper that you'll print on
   guests: Guests?,  // make a party pack for 1 to 100 guests instead, as two HTML files
+  title: cli.AnyText?,  // head the pages with this, in 1 to 60 characters
 }
 
 Options is cli.Cli {
@@ -24,7 +27,8 @@ Options is cli.Cli {
   grade as "--grade",
   size as "--size CxR",
   paper as "--paper",
-  guests as "--guests N"
+  guests as "--guests N",
+  title as "--title TEXT"
 }
 
 // A seed that we choose is short, so that it's easy to copy from the page.
@@ -36,16 +40,16 @@ fn name_stem(made: Puzzle, paper: Paper) -> Text {
 
 // Returns the files' names. They say which puzzle a page is from, so a run that's cut short can't
 // leave one puzzle's front beside another's back.
-fn save_pages(made: Puzzle, paper: Paper, folder: Path) -> List<Text> {
+fn save_pages(made: Puzzle, paper: Paper, title: Str, folder: Path) -> List<Text> {
   // Nothing is removed or renamed, and success means that all three pages were saved.
   claim never uses files except [io.make_folders, io.save]
   claim io.save.calls.size <= 3
   claim if succeeds { io.save.calls.size == 3 and io.save never failed }
 
   pages = [
-    ("front", sheet_page.draw(made, :front, paper)),
+    ("front", sheet_page.draw(made, :front, paper, title: title)),
     ("back", sheet_page.draw(made, :back, paper)),
-    ("key", key_page.draw(made, paper)),
+    ("key", key_page.draw(made, paper, title: title)),
   ]
 
   io.make_folders(folder)
@@ -61,15 +65,15 @@ fn save_pages(made: Puzzle, paper: Paper, folder: Path) -> List<Text> {
 
 // Returns the files' names, with the guests' first. They have all that decides the pack, so a run
 // that's cut short can't leave one pack's sheets beside another's keys.
-fn save_pack(pack: Pack, paper: Paper, folder: Path) -> List<Text> {
+fn save_pack(pack: Pack, paper: Paper, title: Str, folder: Path) -> List<Text> {
   // Nothing is removed or renamed, and success means that both files were saved.
   claim never uses files except [io.make_folders, io.save]
   claim io.save.calls.size <= 2
   claim if succeeds { io.save.calls.size == 2 and io.save never failed }
 
   files = [
-    ("guests", pack_files.for_guests(pack, paper)),
-    ("host", pack_files.for_host(pack, paper)),
+    ("guests", pack_files.for_guests(pack, paper, title)),
+    ("host", pack_files.for_host(pack, paper, title)),
   ]
 
   io.make_folders(folder)
@@ -87,6 +91,13 @@ fn refuse_size(grade: Grade, grid: Grid) -> u8 {
   io.report(2, "fold-pages: no {grid} sheet is {grade.name}; try 3x3 or larger")
 }
 
+fn refuse_title() -> u8 {
+  io.report(
+    2,
+    "fold-pages: --title must be 1 to 60 characters of UTF-8, not all spaces, and without control characters such as tabs or line breaks",
+  )
+}
+
 fn main() -> u8 {
   // A run that's refused writes nothing.
   claim if result == 2 { save_pages never called and save_pack never called }
@@ -97,6 +108,8 @@ fn main() -> u8 {
   claim never uses Stdout except [Console.print, cli.read, cli.report]
 
   options = cli.read<Options>("fold-pages") catch e { return cli.report(e) }
+  typed = options.title?.text() else headline.usual_title
+  title = headline.read_title(system.raw_name_bytes(typed)) else return refuse_title()
   grid = options.size else options.grade.usual_grid
   seed = options.seed else Random.below(chosen_seeds)
   folder = options.folder.path()
@@ -104,10 +117,10 @@ fn main() -> u8 {
     if options.guests is some(guests) {
       pack =
         party.make(options.grade, grid, seed, guests) else return refuse_size(options.grade, grid)
-      save_pack(pack, options.paper, folder) + pack.summary()
+      save_pack(pack, options.paper, title, folder) + pack.summary()
     } else {
       made = puzzle.make(options.grade, grid, seed) else return refuse_size(options.grade, grid)
-      save_pages(made, options.paper, folder)
+      save_pages(made, options.paper, title, folder)
     }
   } catch e {
     return io.report(1, "fold-pages: {e}")

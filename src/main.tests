@@ -1,5 +1,7 @@
 // These tests run the real main on a simulated machine.
+import shlex
 import server/scenarios { CommandResult, read_file, run_command, start_command, write_file }
+import ./picture { split_headline, words_of }
 
 fn with_tool(scene: fn()) {
   scenarios.run(main, autostart: false, files: [("taken", "a file")], scene)
@@ -346,5 +348,99 @@ test "refuses a pack of a size that has no sheet of its grade" with scenarios {
       exit_code: 2,
       stderr: "fold-pages: no 2x4 sheet is hard; try 3x3 or larger\n",
     }
+  })
+}
+
+fn heading_of(path: Str) -> Text {
+  words_of(split_headline(read_file(path) else panic("no {path}")).0)
+}
+
+test "a title heads a lone front and key, and changes neither the back nor the names"
+    with scenarios {
+  (options, name, title, written) = each(
+    ("--seed 1", "medium-3x4-1-a4", "Sam is 40", "Sam is 40"),
+    ("--seed 1", "medium-3x4-1-a4", "X", "X"),
+    ("--seed 1", "medium-3x4-1-a4", "--Sam--", "--Sam--"),
+    ("--seed 1", "medium-3x4-1-a4", "🎉".repeat(60), "🎉".repeat(60)),
+    ("--seed 1", "medium-3x4-1-a4", "</text><script>&lt;", "&lt;/text&gt;&lt;script&gt;&amp;lt;"),
+    (
+      "--grade hard --size 4x5 --seed 7 --paper letter",
+      "hard-4x5-7-letter",
+      "Zoë's \"fête\" 1/2",
+      "Zoë&#39;s &quot;fête&quot; 1/2",
+    ),
+  )
+
+  with_tool(() => {
+    printed = CommandResult { stdout: "{name}-front.svg\n{name}-back.svg\n{name}-key.svg\n" }
+    expect run_command("party {options} {shlex.join(["--title", title])}") == printed
+    expect heading_of("party/{name}-front.svg") == written
+    expect heading_of("party/{name}-key.svg") == "{written}: the key"
+
+    expect run_command("plain {options}") == printed
+    expect read_file("party/{name}-back.svg") == read_file("plain/{name}-back.svg")
+    for page in ["front", "key"] {
+      expect read_file("party/{name}-{page}.svg").map(svg => split_headline(svg).1)
+        == read_file("plain/{name}-{page}.svg").map(svg => split_headline(svg).1)
+    }
+  })
+}
+
+test "a pack's title is in both of its files, and not in what it prints" with scenarios {
+  pack = party.make(:easy, Grid { columns: 3, rows: 3 }, 1, 10) else panic("no pack")
+  name = "easy-3x3-1-a4-for-10"
+  stdout = """
+    {name}-guests.html
+    {name}-host.html
+    A: seed 1, 2 sheets
+    B: seed 2, 2 sheets
+    C: seed 3, 1 sheet
+    D: seed 5, 1 sheet
+    E: seed 7, 1 sheet
+    F: seed 9, 1 sheet
+    G: seed 12, 1 sheet
+    H: seed 28, 1 sheet
+
+    """
+
+  with_tool(() => {
+    expect run_command("party --guests 10 --grade easy --seed 1 --title 'Tom & Jo <3'")
+      == CommandResult { stdout }
+    expect read_file("party/{name}-guests.html") == pack_files.for_guests(pack, :a4, "Tom & Jo <3")
+    expect read_file("party/{name}-host.html") == pack_files.for_host(pack, :a4, "Tom & Jo <3")
+  })
+}
+
+test "a run replaces the same puzzle's or pack's files, whatever title they had" with scenarios {
+  options = each("--seed 1", "--seed 1 --guests 2")
+  with_tool(() => {
+    first = run_command("party {options} --title Sam")
+    expect run_command("party {options} --title Jo") == first
+    expect heading_of("party/{first.stdout.lines()[0]}") == "Jo"
+  })
+}
+
+test "refuses a title that's blank, too long or can't be shown, and writes nothing" with scenarios {
+  title = each(
+    "",
+    "   ",
+    "\u{a0}\u{3000}",
+    "Happy fortieth birthday, Sam, from all of us at number twelve",
+    "e\u{301}".repeat(30) + "e",
+    "Sam\nis 40",
+    "Sam\tis 40",
+    "Sam\r",
+    "Sam\u{7f}",
+    "Sam\u{85}is 40",
+    "Sam\u{2028}is 40",
+    "Sam\u{2029}is 40",
+    "Sam\u{ffff}",
+  )
+
+  (options, first_file) = each(("", "front.svg"), ("--guests 3", "for-3-guests.html"))
+  with_tool(() => {
+    result = run_command("party --seed 1 {options} {shlex.join(["--title", title])}")
+    expect result.exit_code == 2 and result.stdout == "" and result.stderr.contains("--title")
+    expect read_file("party/medium-3x4-1-a4-{first_file}") is none
   })
 }
