@@ -77,3 +77,9 @@ test "a tall pile of accents stays on the paper" {
     expect size_of(svg) >= if accents <= 3 { 72 } else { 3 }
   }
 }
+
+test "a title in a right-to-left script sets its heading's direction" {
+  for svg in pages("40 \u{5e9}\u{5e0}\u{5d4}!", :a4) {
+    expect attribute(split_headline(svg).0, "unicode-bidi") == "plaintext"
+  }
+}
