@@ -10,6 +10,7 @@ draws each fold, as three SVG files. Or it makes a pack for a whole party, as tw
     tmp/main party                               # a new medium puzzle, in the folder party
     tmp/main party --grade hard --size 4x5 --seed 7 --paper letter
     tmp/main party --guests 20                   # a pack for twenty guests
+    tmp/main party --title "Sam is 40"           # with your own heading
 
 It prints the names of the files, such as `hard-4x5-7-letter-front.svg`. The name has all that you
 need to make that puzzle again. A size is columns by rows, each from 2 to 5, and the paper is `a4`
@@ -41,6 +42,13 @@ Print the guests' file from a browser as one two-sided job, at 100% and turning 
 Each sheet has its letter in a corner, inside the cut. The host's file is for you. It lists each
 letter's hints, to read out one at a time to a guest who's stuck, and then has each letter's key.
 
+## A title
+`--title TEXT` puts your words in place of "Fold the Pages in Order" at the head of every front, key
+and page of hints, for a lone puzzle or a pack. It takes 1 to 60 characters in any language, but not
+only spaces, and no control character such as a tab or a line break. A heading that might not fit on
+its line is set smaller, which on a front begins at about 30 letters. The files' names stay the
+same, so a run replaces the same puzzle's files whatever title they had.
+
 ## How sure it is
 Here a *solution* starts from the front, ends with 1 on top, never turns the packet over and never
 moves more than half of it. The proofs are about the puzzles that the program finishes making. They
@@ -68,6 +76,9 @@ don't look inside a drawing, and don't say that it finds a puzzle.
   into a file, are only tested.
 - The folds that are chosen as hints are a key's first two, but never its last. Wording them and
   listing them under the right letter are only tested.
+- The size that's worked out from a heading's estimated width is the largest that fits its room, up
+  to the size that was asked for. The estimate, the room and the allowance for piled accents are
+  only tested.
 - A run that exits with 2 writes nothing.
 - No name or letter is printed until the saving is over, so a closed pipe, as with `| head -1`,
   can't cost you a page.
@@ -103,4 +114,11 @@ don't look inside a drawing, and don't say that it finds a puzzle.
 - Printed to PDF by Chromium, a pack has one side for each page, and its backs are centered and at
   true size. That's done by slow/print_packs.py, which has to be run by hand. No other browser has
   been tried, and no real printer.
+- A title changes only the headings, and Python's XML and HTML parsers read awkward ones back as
+  plain text. Bad titles are refused. Without one, the bytes of two puzzles' and two packs' files
+  are compared with a record of them.
+- Headings of every length stay on the paper and clear of a key's letter. slow/measure_titles.py,
+  which has to be run by hand, measures about 2,800 titles in Chromium, in Liberation Serif and
+  DejaVu Serif. Georgia and the fonts for Asian scripts haven't been measured, so their widths are
+  generous guesses.
 - A run leaves other puzzles' and packs' files alone, and exits with 1 if it can't save its own.
