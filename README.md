@@ -51,40 +51,43 @@ same, so a run replaces the same puzzle's files whatever title they had.
 
 ## How sure it is
 Here a *solution* starts from the front, ends with 1 on top, never turns the packet over and never
-moves more than half of it. The proofs are about the puzzles that the program finishes making. They
-don't look inside a drawing, and don't say that it finds a puzzle.
+moves more than half of it. A *switch* is a change from folding columns to folding rows, or back.
+
+The proofs have three gaps in common. They don't say that the program finds a puzzle. They cover the
+numbers and folds, but not the words and pictures that show them on a page. And they rely on the
+program's own list of the folds that are allowed, which is only tested.
 
 **Proved,** on every grid:
 - After any folds, no square is lost, the paper isn't torn, no two squares fill the same space, and
   no joint between squares passes through another.
 - A fold moves just the columns or rows that it names. They turn over as one block, and land above
-  all the rest if it's forward, or below if it's behind. The path through the air has no claim.
+  all the rest if it's forward, or below if it's behind. Their path through the air isn't covered.
 - The key's folds end in one pile that reads 1, 2, 3 and so on from the top, with every square in
   it. Each run checks this again.
-- No solution is plainer than the key: none has fewer switches between columns and rows, or as many
-  and fewer folds, or as many of both and fewer folds behind.
+- No solution is plainer than the key. Plainer means fewer switches, then fewer folds, then fewer
+  folds behind.
 - Every solution of a hard sheet has at least three switches. A medium sheet's key has one or two.
-  Here and above, the proof shares the program's test of which folds are allowed, which is only
-  tested.
 - A puzzle has the grade, size and seed that it was made for. Reading those from the command line is
   only tested.
-- The number that's looked up for a square's back is the one on its front.
-- No two of a pack's puzzles have the same numbers in the same places, or the same letter. No puzzle
-  is dealt twice until all that were kept have been dealt. Which seeds are kept is only tested.
-- The guests' pages are each guest's front and then the same puzzle's back, and each puzzle has one
-  key. All three are drawn from that puzzle and its letter. What the drawings show, and joining them
-  into a file, are only tested.
-- The folds that are chosen as hints are a key's first two, but never its last. Wording them and
-  listing them under the right letter are only tested.
-- The size that's worked out from a heading's estimated width is the largest that fits its room, up
-  to the size that was asked for. The estimate, the room and the allowance for piled accents are
-  only tested.
-- A run that exits with 2 writes nothing.
-- No name or letter is printed until the saving is over, so a closed pipe, as with `| head -1`,
-  can't cost you a page.
+- A square has the same number on its front and its back.
+- No two of a pack's puzzles have the same letter, or the same numbers in the same places on their
+  fronts. One may still be the mirror image of another. No puzzle is dealt twice until all have been
+  dealt. Which seeds a pack uses is only tested.
+- In a pack, each guest's front is followed by the same puzzle's back, and each puzzle has one key.
+  All three are drawn with that puzzle's letter. Joining the pages into files is only tested.
+- The folds that hints give away are a key's first two, but never its last. Listing them under the
+  right letter is only tested.
+- A run that exits with 2 writes nothing. Which options are refused is only tested.
+- Nothing is printed on standard output until the saving is over, so a closed pipe, as with
+  `| head -1`, can't cost you a page.
+
+That a heading fits the page is **not proved**. Its size comes from an estimate of its width, and
+only the arithmetic from that estimate to a size is proved. For some scripts and signs the estimate
+is wrong, so that the heading is too small or runs off the paper (see REVIEWS.md).
 
 **Checked on every run,** and it's proved that no puzzle skips the check:
-- A sheet is graded easy if its numbers snake as an accordion's do, and never otherwise.
+- A sheet is graded easy if its numbers snake back and forth as an accordion's do, and never
+  otherwise. Recognizing such a snake is only tested.
 
 **Only tested,** mostly against a separate, plain model of paper:
 - At each step of random folds, the program allows the same folds as the model, and leaves the
