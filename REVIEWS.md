@@ -50,3 +50,45 @@ Two small bugs, both in the size of a title's heading. None in the puzzles, keys
 - **Two guests can get the same puzzle under different letters.** NOTES.md counts a mirror image as
   another sheet, but a left-right mirror is the same paper turned over. In `--guests 20 --seed 1`,
   E's front has the numbers of I's back. Four of the five packs of 20 that I tried had such a pair.
+
+## 2027-01-08, of b8e9858
+One more small bug in the size of a title's heading, and none elsewhere. The code is the same as in
+the review above, so its bugs and questions are still open.
+
+### What I tried
+- Old versions, for NOTES.md's rule 6. For 160 puzzles of every size and grade, the fronts and backs
+  have the same bytes as in builds of c6893fb, ec40ee4 and 5956bcc. So do the keys in 5956bcc, and
+  its packs of up to 16 squares.
+- Every character that a title allows, 60 at a time. Each came back unchanged from a front and a
+  key. I also measured rows of 8,093 characters that this machine's fonts have. Only U+3297 and
+  U+3299, from bug 2 above, left the paper.
+- The text of all 20,732 pages of 80 packs, measured in Chromium, in Liberation Sans and the wider
+  DejaVu Sans. No words overlapped, or left their frame or the margins, and no arrow or fold mark
+  crossed a word or a number.
+- The first hint of 2,223 puzzles, against my own solver that folds at any crease. It's always the
+  fewest folds, though 142 of them can also be solved with more.
+- Lone pages printed to PDF, on both papers. The back is at true size, and centered as the front is.
+- 300 runs that were sent a signal at a random moment, and a save that failed for a limit on file
+  size. Every file was whole, and no stray file was left after the next run.
+- Odd spellings and repeats of options, odd folder names, and locales that aren't UTF-8.
+
+I couldn't try Georgia, fonts for Asian scripts, other browsers or a real printer either.
+
+### Bugs
+1. **A short English title is shrunk to about half if it has emoji such as Scotland's flag.** This
+   is like bug 1 above, but with emoji that are typed as several code points and shown as one sign.
+   - Input: `party --seed 1 --title "🏴󠁧󠁢󠁳󠁣󠁴󠁿 Burns Night 🏴󠁧󠁢󠁳󠁣󠁴󠁿"`. Each flag is U+1F3F4, U+E0067,
+     U+E0062, U+E0073, U+E0063, U+E0074 and U+E007F, so it's 27 code points that show as 15 signs.
+   - Right: the usual lettering, 10.4 mm on the front and 7.2 mm on the key, as the ticket asks. At
+     that size the front's heading is 86 mm wide, and has 195 mm of room. `🎉 Burns Night 🎉` is just
+     as wide in Chromium, and does get the usual size.
+   - Seen: 5.6 mm on the front, where it fills a quarter of the room, and 4.9 mm on the key. With
+     `--guests 1` the key's is 3.8 mm, hardly more than the small print under it.
+   - Wales's flag does the same. `👨‍👩‍👧‍👦 Smith Reunion 👨‍👩‍👧‍👦`, with seven code points in each family, gets
+     6.7 mm, though it would be 98 mm wide at the usual size.
+
+Bug 1 of the review above also reaches Persian. `تولدت مبارک پریسای عزیز` gets 7.7 mm, though it would
+be 114 mm wide at the usual size.
+
+### For the owner to decide
+Nothing new.
