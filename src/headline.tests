@@ -64,6 +64,20 @@ test "a title of any length is whole, in its place, on the paper and clear of a 
   }
 }
 
+test "a title of congratulations signs, or with accents drawn as boxes, stays in its room" {
+  // Each width is Chromium's in DejaVu Serif, in hundredths of the size. ": the key" adds 480.
+  (title, width) = each(
+    ("㊗㊗㊗㊗㊗㊗㊗㊗ Sam 40 ㊗㊗㊗㊗㊗㊗㊗㊗", 2483),
+    ("㊗".repeat(20), 2496),
+    ("㊙".repeat(20), 2496),
+    ("Happy birthday dear Samantha".char_list().map(letter => "{letter}\u{20e8}").join(""), 3430),
+  )
+
+  [front, _, lettered_key, _] = pages(title, :a4) else panic("not four pages")
+  expect width * size_of(front) / 200 <= picture.printable(front).right
+  expect (width + 480) * size_of(lettered_key) / 200 <= 696 - 20
+}
+
 test "even the longest signs leave a heading some size" {
   for svg in pages("\u{fdfd}".repeat(60), :a4) { expect size_of(svg) >= 1 }
 }
