@@ -24,7 +24,11 @@ WORDS = [
     "\u2764\ufe0f",
     "生日快乐🎉",
 ]
-SIGNS = [chr(code) for code in [*range(0x21, 0x700), *range(0x1E00, 0x2200)]]
+# The ideographs and Korean syllables that are left out are all as wide as their neighbors.
+BLOCKS = [(0x21, 0x3410), (0x4DC0, 0x4E10), (0xA000, 0xAC10), (0xFB00, 0x10000)]
+BLOCKS += [(0x1D400, 0x1D800), (0x1F000, 0x1FB00)]
+SIGNS = [chr(code) for block in BLOCKS for code in range(*block)]
+BASES = ["n", "l", "ж", "\u05d5", "\u0628", "ა", "4", "4 ", "🎉"]
 MEASURE = """<script>
 document.body.textContent = JSON.stringify([...document.querySelectorAll("svg")].map(page =>
   [...page.querySelectorAll("text")].map(text => text.getBBox()).map(b => [b.x, b.x + b.width])))
@@ -50,6 +54,8 @@ def measured(folder, pages, font):
 
 titles = [(words * 60)[:length] for words in WORDS for length in range(1, 61)]
 titles += [sign * 60 for sign in SIGNS if unicodedata.category(sign)[0] in "LNPS"]
+accents = [sign for sign in SIGNS if unicodedata.category(sign)[0] == "M"]
+titles += [((base + accent) * 30)[:60] for base in BASES for accent in accents]
 with tempfile.TemporaryDirectory() as folder:
     pages = [page for title in titles for page in headings(folder, title)]
     faults = []
