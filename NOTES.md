@@ -20,8 +20,9 @@
    packet over and never move more than half of it.
 8. A hard sheet takes me at least three switches however I solve it, and a medium one can be solved
    with one or two.
-9. All of each page fits on the paper that I chose, including the whole of its heading, every step
-   of the key and its finished pile.
+9. All of each page fits on the paper that I chose, including every step of the key and its finished
+   pile. Within the limits that README.md gives, every heading is whole, on the paper and clear of a
+   key's letter.
 10. All of a run's files are saved before anything is printed, so I get my key even if nothing reads
     the names.
 11. No two letters in a pack have the same sheet, and no puzzle is dealt twice until every kept one

@@ -49,6 +49,21 @@ only spaces, and no control character such as a tab or a line break. A heading t
 its line is set smaller, which on a front begins at about 30 letters. The files' names stay the
 same, so a run replaces the same puzzle's files whatever title they had.
 
+The browser picks the font, so a heading's width is estimated. These have known widths:
+- Latin, Greek and Cyrillic, with the common accents, but not polytonic Greek or the rare Latin
+  letters past U+02FF
+- Hebrew, Armenian and Arabic, with their vowel marks
+- Devanagari, Bengali, Gurmukhi, Gujarati, Thai and Lao
+- Chinese, Japanese and Korean, but not their own punctuation or their rarest characters
+- ASCII's and Latin-1's digits and signs, dashes, quotation marks, and the symbols from U+2600 to
+  U+27BF
+- Emoji
+
+Any other character gets a wide sign's room, which is twice the size of the lettering. So does any
+other accent, or one that's on a letter of another script, since it may be drawn as a box. A few
+signs that are as long as words, such as U+FDFD, get more. A heading with such characters may be
+smaller than it need be. One may overflow if the browser lacks a font for a listed script.
+
 ## How sure it is
 Here a *solution* starts from the front, ends with 1 on top, never turns the packet over and never
 moves more than half of it. A *switch* is a change from folding columns to folding rows, or back.

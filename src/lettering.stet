@@ -1,11 +1,13 @@
 // How much room words take in a heading's lettering. The browser picks the font, so these are
 // bounds for the widest that's likely: Georgia, Times or DejaVu Serif, in bold. A width is in
-// hundredths of the font's size.
+// hundredths of the font's size. README.md lists the characters whose widths are known here.
 import unicode
+import ./emoji
 
 // A browser shows a run of spaces as one.
 pub fn width(text: Str) -> Int {
-  text.words().list().join(" ").char_list().sum(character => character_width(character))
+  shown = text.words().list().join(" ")
+  unicode.graphemes(shown).map(sign => sign_width(sign.char_list())).sum()
 }
 
 // The most accents that are piled on one letter.
@@ -27,19 +29,58 @@ fn is_accent(character: Char) -> Bool { unicode.category(character) is :nonspaci
 // An accent, as in ď, may stick out beside its letter.
 const overhang = 15
 
-fn character_width(character: Char) -> Int {
-  // The mark that asks for an emoji widens the sign before it.
+const emoji_width = 140
+
+// The room for any character whose width isn't known.
+const wide_sign = 200
+
+// A sign is what a reader takes for one character, such as a letter with its accents.
+fn sign_width(sign: [Char]) -> Int {
+  base = sign[0]
+  spaced = sign.filter(character => not sits_on(base, character))
+  extra = if spaced.size < sign.size and is_plain_letter(base) { overhang } else { 0 }
+  spaced.sum(character => known_width(character) else wide_sign) + extra
+}
+
+fn is_plain_letter(character: Char) -> Bool { character is 'A'..='Z' | 'a'..='z' }
+
+// An accent takes no room if the font of its letter has it. Otherwise it may be drawn as a box.
+fn sits_on(base: Char, accent: Char) -> Bool {
+  is_accent(accent)
+    and unicode.is_letter(base)
+    and known_width(base) is not none
+    and is_usual_accent(unicode.script(base), accent)
+}
+
+table is_usual_accent(script: unicode.Script, accent: Char) -> Bool {
+  :latin or :greek or :cyrillic | '\u{300}'..='\u{341}'              => true
+  :hebrew                       | '\u{591}'..='\u{5c7}'              => true
+  :arabic                       | '\u{64b}'..='\u{655}' or '\u{670}' => true
+  :devanagari                   | '\u{900}'..='\u{97f}'              => true
+  :bengali                      | '\u{980}'..='\u{9ff}'              => true
+  :gurmukhi                     | '\u{a00}'..='\u{a7f}'              => true
+  :gujarati                     | '\u{a80}'..='\u{aff}'              => true
+  :thai                         | '\u{e00}'..='\u{e7f}'              => true
+  :lao                          | '\u{e80}'..='\u{eff}'              => true
+  :hiragana or :katakana        | '\u{3099}' or '\u{309a}'           => true
+  _                             | _                                  => false
+}
+
+fn known_width(character: Char) -> Int? {
+  // The mark that asks for an emoji widens the sign before it. The others only choose its shape.
   if character == '\u{fe0f}' { return emoji_width }
-  if is_accent(character) { return 0 }
+  if character is '\u{fe00}'..='\u{fe0e}' | '\u{e0100}'..='\u{e01ef}' { return 0 }
+  if is_accent(character) { return none }
+
+  // As text, the keyboard is wider than a picture.
+  if emoji.is_picture(character) and character != '⌨' { return emoji_width }
 
   base = unicode.nfd("{character}").char_list()[0]
-  if base != character and base is 'A'..='z' { return listed_width(base) + overhang }
+  if base != character and is_plain_letter(base) { return (try listed_width(base)) + overhang }
   listed_width(character)
 }
 
-const emoji_width = 140
-
-table listed_width(character: Char) -> Int {
+table listed_width(character: Char) -> Int? {
   ' ' or '\u{a0}' or ',' or '.' or '\''  => 35
   '/' or ':' or ';' or '\\' or '|' or 'i' or 'j' or 'l' => 38
   '!' or '(' or ')' or '-' or '[' or ']' or 'I' or 'f' or 't' or '‘' or '’' => 48
@@ -64,7 +105,7 @@ table listed_width(character: Char) -> Int {
   '\u{900}'..='\u{aff}' or '\u{e00}'..='\u{eff}' => 100
   '\u{3040}'..='\u{9fff}' or '\u{ac00}'..='\u{d7a3}' => 100
 
-  // The rest of Europe's alphabets but for a few double letters, and punctuation and emoji.
+  // The rest of Europe's alphabets but for a few double letters, and punctuation and symbols.
   'Ǆ'..='ǌ' or 'Ǳ'..='ǳ' or 'Ѭ'          => 200
   '\u{a0}'..='\u{58f}' or '\u{2000}'..='\u{2030}' or '\u{2600}'..='\u{27bf}' => emoji_width
   '\u{1f000}'..='\u{1faff}'              => emoji_width
@@ -74,5 +115,5 @@ table listed_width(character: Char) -> Int {
   '\u{fdfd}'                             => 1200
   '\u{fdf0}'..='\u{fdff}' or '⸺' or '⸻'  => 500
   '\u{a9c1}'..='\u{a9c5}' or '\u{12000}'..='\u{1254f}' => 500
-  else                                   => 200
+  else                                   => none
 }
