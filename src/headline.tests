@@ -42,6 +42,23 @@ test "a title is set smaller only on the pages where it doesn't fit" {
   expect 90 < front < 104 and key == 72 and 50 < lettered_key < 72 and hints == 72
 }
 
+test "a short title in Georgian or Armenian keeps the usual lettering on a front" {
+  title = each("გილოცავ დაბადების დღეს!", "Ծնունդդ շնորհավոր, Անի")
+  expect size_of(pages(title, each(Paper.all))[0]) == 104
+}
+
+test "a long title in Georgian is large enough to read" {
+  title = "გილოცავთ დაბადების დღეს, ძვირფასო ნინო, ყველა ჩვენგანისგან!"
+  [front, _, lettered_key, _] = pages(title, :a4) else panic("not four pages")
+  expect size_of(front) >= 36 and size_of(lettered_key) >= 26
+}
+
+test "a title in Persian is as large as one in Arabic's letters" {
+  persian = "تولدت مبارک پریسای عزیز"
+  arabic = "تولدت مبارك بريساي عزيز"
+  expect pages(persian, :a4).map(svg => size_of(svg)) == pages(arabic, :a4).map(svg => size_of(svg))
+}
+
 test "a title of any length is whole, in its place, on the paper and clear of a key's letter" {
   // Each width is the greatest that's known of a real font, in thousandths of its size.
   (sign, width) = each(("W", 1126), ("n", 727), ("i", 380), ("Ж", 1312), ("生", 1000), ("🎉", 1245))
