@@ -77,3 +77,47 @@ test "every emoji has room to be drawn as a picture" {
   pictures = with_property("Emoji").filter(emoji => Int(emoji) > 127)
   expect pictures.filter(emoji => width("{emoji}") < 125) == []
 }
+
+// Each letter's width in bold DejaVu Serif, as Chromium measures it.
+const measured_alphabets: List<(Text, Text)> = [
+  (
+    "აბგდევზთიკლმნოპჟრსტუფქღყშჩცძწჭხჯჰ",
+    "59 62 64 89 62 61 67 92 61 60 112 64 64 88 62 63 88 67 78 75 87 64 91 62 65 64 73 64 63 63 67 75 63",
+  ),
+  ("աբգդեզէըթժիլխծկհձղճմ", "106 70 78 80 73 74 60 73 91 77 72 40 109 70 72 74 68 74 70 72"),
+  ("յնշոչպջռսվտրցւփքօֆև", "36 72 50 74 43 106 67 74 72 72 104 72 71 49 104 73 69 96 83"),
+  ("ԱԲԳԴԵԶԷԸԹԺԻԼԽԾԿՀՁՂՃ", "94 83 89 91 82 82 75 83 113 89 80 72 119 89 84 74 86 92 85"),
+  ("ՄՅՆՇՈՉՊՋՌՍՎՏՐՑՒՓՔՕՖ", "98 83 91 84 87 82 103 85 96 87 91 81 81 84 71 96 89 87 96"),
+]
+
+test "a Georgian or Armenian letter gets the room that it takes, and not much more" {
+  for (letters, widths) in measured_alphabets {
+    measured = widths.words().filter_map(word => word.to_int())
+    expect measured.size == letters.char_count()
+    for at, letter in letters.char_list() {
+      expect measured[at] <= width("{letter}") <= measured[at] + 30
+    }
+  }
+}
+
+test "no letter, digit or stop of a listed alphabet is taken for a wide sign" {
+  listed = each(
+    with_property("Georgian"),
+    characters(0x531, 0x556) + characters(0x559, 0x58a),                             // Armenian
+    characters(0x5d0, 0x5ea),                                                        // Hebrew
+    characters(0x621, 0x63a) + characters(0x641, 0x64a) + characters(0x660, 0x66c),  // Arabic
+    "پچژکگیۀ،؛؟".char_list() + characters(0x6f0, 0x6f9),                             // Persian
+  )
+
+  expect listed.filter(character => width("{character}") > 130) == []
+}
+
+test "each of Persian's extra letters takes no more room than the Arabic one that it's made from" {
+  (persian, arabic) =
+    each(("پ", "ب"), ("چ", "ج"), ("ژ", "ز"), ("ک", "ك"), ("گ", "ك"), ("ی", "ي"), ("ۀ", "ه"))
+  expect width(persian) <= width(arabic)
+}
+
+test "the invisible marks that part Persian's letters, join letters or set a direction take no room" {
+  expect room_after(each("", "n", "ی"), each('\u{200c}', '\u{200d}', '\u{200e}', '\u{200f}')) == 0
+}
