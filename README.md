@@ -52,12 +52,14 @@ same, so a run replaces the same puzzle's files whatever title they had.
 The browser picks the font, so a heading's width is estimated. These have known widths:
 - Latin, Greek and Cyrillic, with the common accents, but not polytonic Greek or the rare Latin
   letters past U+02FF
-- Hebrew, Armenian and Arabic, with their vowel marks
+- Georgian and Armenian
+- Hebrew, Arabic and Persian, with their vowel marks
 - Devanagari, Bengali, Gurmukhi, Gujarati, Thai and Lao
 - Chinese, Japanese and Korean, but not their own punctuation or their rarest characters
 - ASCII's and Latin-1's digits and signs, dashes, quotation marks, and the symbols from U+2600 to
   U+27BF
 - Emoji
+- The invisible joiners and direction marks, U+200C to U+200F, and the variation selectors
 
 Any other character gets a wide sign's room, which is twice the size of the lettering. So does any
 other accent, or one that's on a letter of another script, since it may be drawn as a box. A few

@@ -20,6 +20,9 @@ WORDS = [
     "Χρόνια πολλά ",
     "Chúc mừng sinh nhật ",
     "\u0639\u064a\u062f \u0645\u064a\u0644\u0627\u062f ",
+    "\u067e\u0631\u06cc\u0633\u0627\u06cc \u06af\u0644 \u06a9\u0686\u06a9\u200c\u0647\u0627 ",
+    "გილოცავთ დაბადების დღეს, ძვირფასო ნინო, ყველა ჩვენგანისგან!",
+    "Ծնունդդ շնորհավոր, Անի ",
     "1\ufe0f\u20e3",
     "\u2764\ufe0f",
     "生日快乐🎉",

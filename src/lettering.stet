@@ -10,10 +10,11 @@ pub fn width(text: Str) -> Int {
   unicode.graphemes(shown).map(sign => sign_width(sign.char_list())).sum()
 }
 
-// The most accents that are piled on one letter.
+// The most accents that are piled on one letter. An invisible character doesn't end a pile.
 pub fn tallest_pile(text: Str) -> Int {
-  piles = unicode.split_where(text, character => not is_accent(character))
-  piles.map(pile => pile.char_count()).max() else 0
+  visible = text.char_list().filter(character => not unicode.is_default_ignorable(character))
+  piles = visible.split_where(character => not is_accent(character))
+  piles.map(pile => pile.size).max() else 0
 }
 
 // These are the blocks that Unicode keeps for Hebrew, Arabic and the like.
@@ -100,6 +101,28 @@ table listed_width(character: Char) -> Int? {
   // The wide Arabic letters, and then the others and Hebrew's.
   '\u{628}' or '\u{62a}' or '\u{62b}' or '\u{633}'..='\u{638}' or '\u{641}' or '\u{643}' => 130
   '\u{621}'..='\u{64a}' or '\u{5d0}'..='\u{5ea}' => 80
+
+  // Persian's extra letters, as wide as those that they're made from, and both scripts' digits and
+  // stops.
+  '\u{67e}' or '\u{6a9}' or '\u{6af}'    => 130
+  '\u{686}' or '\u{698}' or '\u{6c0}' or '\u{6cc}' => 80
+  '\u{660}'..='\u{66c}' or '\u{6f0}'..='\u{6f9}' or '\u{60c}' or '\u{61b}' or '\u{61f}' => 80
+
+  // Armenian's capitals, and then its small letters and stops.
+  'Թ' or 'Խ' or 'Պ'                      => 120
+  'Ա'..='Ֆ'                              => 100
+  'ա' or 'թ' or 'խ' or 'պ' or 'տ' or 'փ' or 'ֆ' => 110
+  'լ' or 'յ' or 'շ' or 'չ' or 'ւ' or '\u{559}'..='\u{55f}' or '\u{589}' or '\u{58a}' => 55
+  '\u{560}'..='\u{588}'                  => 85
+
+  // Georgian's everyday letters, and then its capitals and older alphabets.
+  'ლ'                                    => 115
+  'დ' or 'თ' or 'ო' or 'რ' or 'ტ'..='ფ' or 'ღ' or 'ც' or 'ჯ' or 'ჶ' => 95
+  '\u{10d0}'..='\u{10ff}'                => 70
+  '\u{1c90}'..='\u{1cbf}' or '\u{10a0}'..='\u{10cd}' or '\u{2d00}'..='\u{2d2d}' => 125
+
+  // The invisible marks that part letters, join them or set their direction.
+  '\u{200c}'..='\u{200f}'                => 0
 
   // The scripts of northern India, Thai and Lao, and Japanese, Chinese and Korean.
   '\u{900}'..='\u{aff}' or '\u{e00}'..='\u{eff}' => 100

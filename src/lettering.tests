@@ -12,6 +12,7 @@ fn room_after(before: Str, character: Char) -> Int { width("{before}{character}"
 // The blocks that have the scripts and signs in README.md's list, apart from the scattered emoji.
 fn is_in_listed_block(character: Char) -> Bool {
   character is '\u{0}'..='\u{6ff}' | '\u{900}'..='\u{aff}' | '\u{e00}'..='\u{eff}'
+    or character is '\u{10a0}'..='\u{10ff}' | '\u{1c90}'..='\u{1cbf}' | '\u{2d00}'..='\u{2d2f}'
     or character is '\u{1e00}'..='\u{1eff}' | '\u{2000}'..='\u{2030}' | '\u{2600}'..='\u{27bf}'
     or character is '\u{3040}'..='\u{9fff}' | '\u{ac00}'..='\u{d7a3}' | '\u{1f000}'..='\u{1faff}'
 }
@@ -120,4 +121,9 @@ test "each of Persian's extra letters takes no more room than the Arabic one tha
 
 test "the invisible marks that part Persian's letters, join letters or set a direction take no room" {
   expect room_after(each("", "n", "ی"), each('\u{200c}', '\u{200d}', '\u{200e}', '\u{200f}')) == 0
+}
+
+test "an invisible mark doesn't hide how tall a pile of accents is" {
+  mark = each("\u{200c}", "\u{200d}", "\u{200e}", "\u{fe00}")
+  expect tallest_pile("a" + "\u{301}\u{301}\u{301}{mark}".repeat(14)) == 42
 }
