@@ -114,3 +114,23 @@ test "a title in a right-to-left script sets its heading's direction" {
     expect attribute(split_headline(svg).0, "unicode-bidi") == "plaintext"
   }
 }
+
+// As a browser decides it, for a line whose letters are English or Hebrew.
+fn runs_from_right(svg: Str) -> Bool {
+  line = split_headline(svg).0
+  if not line.contains(`unicode-bidi="plaintext"`) { return line.contains(`direction="rtl"`) }
+
+  first = words_of(line).char_list().first_where(character => {
+    unicode.is_letter(character) or character is '\u{200e}' | '\u{200f}'
+  })
+
+  first is some('\u{5d0}'..='\u{5ea}' | '\u{200f}')
+}
+
+const sarah: Str = "\u{5e9}\u{5e8}\u{5d4}"
+
+test "an English title that starts with a Hebrew name runs from the left, on every page" {
+  for svg in pages("{each("", "\u{200e}")}{sarah}'s 40th birthday party", :a4) {
+    expect not runs_from_right(svg)
+  }
+}
