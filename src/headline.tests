@@ -134,3 +134,45 @@ test "an English title that starts with a Hebrew name runs from the left, on eve
     expect not runs_from_right(svg)
   }
 }
+
+// A word's text, which way its first letter counts, and which letters it has.
+table Word       | text: Str                 | vote: Int | has_english: Bool | has_hebrew: Bool {
+  english        | "party"                   | -1        | true              | false
+  english_number | "40th"                    | -1        | true              | false
+  english_prefix | "Mc\u{5e9}\u{5e8}\u{5d4}" | -1        | true              | true
+  hebrew         | "\u{5de}\u{5d6}\u{5dc}"   | 1         | false             | true
+  hebrew_bracket | "(\u{5d8}\u{5d5}\u{5d1})" | 1         | false             | true
+  hebrew_owner   | "\u{5e9}\u{5e8}\u{5d4}'s" | 1         | true              | true
+  number         | "40"                      | 0         | false             | false
+  arabic_number  | "\u{664}\u{660}"          | 0         | false             | false
+  emoji          | "🎉"                      | 0         | false             | false
+}
+
+table Mark | text: Str {
+  unmarked | ""
+  left     | "\u{200e}"
+  right    | "\u{200f}"
+}
+
+type Words = List<Word> where 1 <= it.size <= 8
+
+test "a heading runs the way that most of its title's words do, on every page" (
+  mark: Mark,
+  words: Words,
+  has_no_break_spaces: Bool,
+) {
+  votes = words.map(word => word.vote).filter(vote => vote != 0)
+  is_mixed = words.any(word => word.has_english) and words.any(word => word.has_hebrew)
+  expected = if is_mixed and mark is not :unmarked {
+    mark is :right
+  } else if votes.sum() != 0 {
+    votes.sum() > 0
+  } else {
+    votes.first() == 1
+  }
+
+  space = if has_no_break_spaces { "\u{a0}" } else { " " }
+  for svg in pages(mark.text + words.map(word => word.text).join(space), :a4) {
+    expect runs_from_right(svg) == expected
+  }
+}
