@@ -63,8 +63,9 @@
   Unicode's line and paragraph separators count as line breaks. Bytes that aren't UTF-8, U+FFFE and
   U+FFFF are refused too, since no page could show them as typed.
 - Whatever follows `--title` is the title, even if it starts with a dash.
-- A title in a right-to-left script makes its whole heading run from the right. Unicode's invisible
-  direction marks are accepted and obeyed, so an override that's left open also turns ": the key".
+- A title's direction is its whole heading's, and ": the key" and ": hints" don't count as words.
+  Words are split at spaces of any width, including no-break ones. A title with no letter runs from
+  the left.
 - A browser's tab still says "Fold the Pages in Order", whatever the title.
 - Any pack takes under 30 seconds.
 - A run replaces only the files of the same puzzle on the same paper, or a pack's own two, whatever

@@ -49,6 +49,12 @@ only spaces, and no control character such as a tab or a line break. A heading t
 its line is set smaller, which on a front begins at about 30 letters. The files' names stay the
 same, so a run replaces the same puzzle's files whatever title they had.
 
+A heading runs from the right if most of the title's words are in a right-to-left script, such as
+Hebrew or Arabic, and from the left if most aren't. The title is split at spaces, each word counts
+by its first letter, and words with no letter are skipped. On a tie, the title's first letter
+decides. If the title mixes letters of both kinds, you can overrule this by typing U+200E first, for
+the left, or U+200F, for the right.
+
 The browser picks the font, so a heading's width is estimated. These have known widths:
 - Latin, Greek and Cyrillic, with the common accents, but not polytonic Greek or the rare Latin
   letters past U+02FF

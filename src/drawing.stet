@@ -1,7 +1,6 @@
 // What all of the pages share. Lengths are in tenths of a millimeter. A page's x is 0 at its
 // middle, so that a centered grid lines up with the one that's printed behind it.
 import markup
-import ./lettering
 import ./sheet { Face }
 
 pub table Paper | width: Int | height: Int {
@@ -47,12 +46,10 @@ pub fn label(at: Point, size: Int, text: Str, color: Str = ink) -> Html {
   "<text x=\"{at.x}\" y=\"{at.y}\" font-size=\"{size}\" fill=\"{color}\">{text}</text>\n"
 }
 
-pub fn heading(at: Point, size: Int, text: Str) -> Html {
-  // Text in a right-to-left script takes its direction from its first letter. Otherwise a number or
-  // a sign at either end of it would be shown at the other.
-  bidi: Literal? = if lettering.has_right_to_left(text) { "plaintext" } else { none }
+pub fn heading(at: Point, size: Int, text: Str, runs_from_right: Bool = false) -> Html {
+  direction: Literal? = if runs_from_right { "rtl" } else { none }
   """
-    <text x="{at.x}" y="{at.y}" font-size="{size}" fill="{ink}" font-family="Georgia, serif" font-weight="bold" unicode-bidi="{bidi}">{text}</text>
+    <text x="{at.x}" y="{at.y}" font-size="{size}" fill="{ink}" font-family="Georgia, serif" font-weight="bold" direction="{direction}">{text}</text>
 
     """
 }

@@ -1,6 +1,7 @@
 // The line that heads a page, which shows the party's title.
 import markup
 import unicode
+import ./direction
 import ./drawing { Point }
 import ./lettering
 
@@ -27,11 +28,13 @@ pub const full_room = 1950
 // Full-size lettering has room above and below it for this many accents on one letter.
 const usual_pile = 3
 
-// One centered line, in lettering of this size, or smaller if it wouldn't fit in `room`.
-pub fn draw(baseline: Int, size: Int, text: Str, room: Int = full_room) -> Html {
+// One centered line, in lettering of this size, or smaller if it wouldn't fit in `room`. The
+// page's own words come in `ending`, so that they have no say in which way the line runs.
+pub fn draw(baseline: Int, size: Int, title: Str, ending: Str = "", room: Int = full_room) -> Html {
+  text = title + ending
   for_accents = size * usual_pile / max(lettering.tallest_pile(text), usual_pile)
   fitted = fitted_size(for_accents, lettering.width(text), room)
-  drawing.heading(Point { x: 0, y: baseline }, fitted, text)
+  drawing.heading(Point { x: 0, y: baseline }, fitted, text, direction.runs_from_right(title))
 }
 
 // `width` is in hundredths of the size.

@@ -109,22 +109,10 @@ test "a tall pile of accents stays on the paper" {
   }
 }
 
+fn runs_from_right(svg: Str) -> Bool { split_headline(svg).0.contains(` direction="rtl"`) }
+
 test "a title in a right-to-left script sets its heading's direction" {
-  for svg in pages("40 \u{5e9}\u{5e0}\u{5d4}!", :a4) {
-    expect attribute(split_headline(svg).0, "unicode-bidi") == "plaintext"
-  }
-}
-
-// As a browser decides it, for a line whose letters are English or Hebrew.
-fn runs_from_right(svg: Str) -> Bool {
-  line = split_headline(svg).0
-  if not line.contains(`unicode-bidi="plaintext"`) { return line.contains(`direction="rtl"`) }
-
-  first = words_of(line).char_list().first_where(character => {
-    unicode.is_letter(character) or character is '\u{200e}' | '\u{200f}'
-  })
-
-  first is some('\u{5d0}'..='\u{5ea}' | '\u{200f}')
+  for svg in pages("40 \u{5e9}\u{5e0}\u{5d4}!", :a4) { expect runs_from_right(svg) }
 }
 
 const sarah: Str = "\u{5e9}\u{5e8}\u{5d4}"

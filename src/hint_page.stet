@@ -53,7 +53,7 @@ fn introduction(title: Str) -> List<Html> {
     "forward goes toward you, on top of the rest, and behind goes underneath.",
   ]
 
-  var parts: List<Html> = [headline.draw(180, 72, "{title}: hints")]
+  var parts: List<Html> = [headline.draw(180, 72, title, ": hints")]
   for index, line in lines {
     parts.push(label(Point { x: 0, y: 260 + index * 48 }, 34, line))
   }

@@ -59,7 +59,7 @@ fn heading_room(letter: Str?) -> Int {
 
 fn introduction(puzzle: Puzzle, title: Str, room: Int) -> List<Html> {
   [
-    headline.draw(180, 72, "{title}: the key", room),
+    headline.draw(180, 72, title, ": the key", room),
     label(Point { x: 0, y: 240 }, 34, puzzle.label(), faint_ink),
     label(
       Point { x: 0, y: 310 },

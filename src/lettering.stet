@@ -17,14 +17,6 @@ pub fn tallest_pile(text: Str) -> Int {
   piles.map(pile => pile.size).max() else 0
 }
 
-// These are the blocks that Unicode keeps for Hebrew, Arabic and the like.
-pub fn has_right_to_left(text: Str) -> Bool {
-  text.char_list().any(character => {
-    character is '\u{590}'..='\u{8ff}' | '\u{fb1d}'..='\u{fdff}' | '\u{fe70}'..='\u{fefc}'
-      or character is '\u{10800}'..='\u{10fff}' | '\u{1e800}'..='\u{1efff}'
-  })
-}
-
 fn is_accent(character: Char) -> Bool { unicode.category(character) is :nonspacing_mark }
 
 // An accent, as in ď, may stick out beside its letter.
