@@ -59,6 +59,16 @@ test "a title in Persian is as large as one in Arabic's letters" {
   expect pages(persian, :a4).map(svg => size_of(svg)) == pages(arabic, :a4).map(svg => size_of(svg))
 }
 
+test "a short title between two flags or families keeps the usual lettering on a front" {
+  (emoji, words) = each(
+    ("🎉", "Burns Night"),
+    ("🏴\u{e0067}\u{e0062}\u{e0073}\u{e0063}\u{e0074}\u{e007f}", "Burns Night"),
+    ("👨\u{200d}👩\u{200d}👧\u{200d}👦", "Smith Reunion"),
+  )
+
+  expect size_of(pages("{emoji} {words} {emoji}", each(Paper.all))[0]) == 104
+}
+
 test "a title of any length is whole, in its place, on the paper and clear of a key's letter" {
   // Each width is the greatest that's known of a real font, in thousandths of its size.
   (sign, width) = each(("W", 1126), ("n", 727), ("i", 380), ("Ж", 1312), ("生", 1000), ("🎉", 1245))
