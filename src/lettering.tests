@@ -127,3 +127,74 @@ test "an invisible mark doesn't hide how tall a pile of accents is" {
   mark = each("\u{200c}", "\u{200d}", "\u{200e}", "\u{fe00}")
   expect tallest_pile("a" + "\u{301}\u{301}\u{301}{mark}".repeat(14)) == 42
 }
+
+// The ways that Unicode builds an emoji, each with a number that picks its characters.
+type Part = plain(u16) | selected(u16) | toned(u16, u8)
+type Joined = List<Part> where 2 <= it.size <= 4
+
+type Sequence =
+  | with_selector(u16)
+  | with_tone(u16, u8)
+  | joined(Joined)
+  | keycap(u8, Bool)
+  | country(u8, u8)
+  | region(List<u8>)
+
+fn pick(choices: [Char], number: Int) -> Text { "{choices[number % choices.size]}" }
+
+const joinable: List<Char> = with_property("Emoji")
+  .filter(emoji => { Int(emoji) > 127 and emoji is not '🇦'..='🇿' | '🏻'..='🏿' })
+
+const people: List<Char> = with_property("Emoji_Modifier_Base")
+
+fn Part.typed(self) -> Text {
+  match self {
+    :plain(picture) => pick(joinable, picture)
+    :selected(picture) => pick(joinable, picture) + "\u{fe0f}"
+    :toned(person, tone) => pick(people, person) + pick(characters(0x1f3fb, 0x1f3ff), tone)
+  }
+}
+
+fn Sequence.typed(self) -> Text {
+  match self {
+    :with_selector(picture) => Part.selected(picture).typed()
+    :with_tone(person, tone) => Part.toned(person, tone).typed()
+    :joined(parts) => parts.map(part => part.typed()).join("\u{200d}")
+    :keycap(key, has_selector) => {
+      pick("0123456789#*".char_list(), key)
+        + if has_selector { "\u{fe0f}\u{20e3}" } else { "\u{20e3}" }
+    }
+    :country(first, second) => {
+      letters = characters(0x1f1e6, 0x1f1ff)
+      pick(letters, first) + pick(letters, second)
+    }
+    :region(code) => {
+      tags = characters(0xe0061, 0xe007a)
+      "🏴" + code.map(letter => pick(tags, letter)).join("") + "\u{e007f}"
+    }
+  }
+}
+
+test "an emoji of several code points takes the room of one emoji" (row: List<Sequence>) {
+  expect width(row.map(emoji => emoji.typed()).join("")) == row.size * width("🎉")
+}
+
+test "what follows an emoji, and is no part of it, takes room of its own" (emoji: Sequence) {
+  expect room_after(emoji.typed(), '\u{20e8}') >= 200
+  expect room_after(emoji.typed() + "\u{200d}", 'W') == width("W")
+}
+
+test "a skin tone, a keycap or half a flag that has nothing to join takes room of its own" {
+  (before, stray) = each(
+    ("🎉", '🏽'),
+    ("👍🏽", '🏽'),
+    ("☝\u{fe0f}", '🏽'),
+    ("n", '🏽'),
+    ("🎉", '\u{20e3}'),
+    ("1\u{fe0f}\u{20e3}", '\u{20e3}'),
+    ("🇬🇪", '🇦'),
+    ("1\u{200d}", '🎉'),
+  )
+
+  expect room_after(before, stray) >= width("🎉")
+}
