@@ -64,13 +64,14 @@ The browser picks the font, so a heading's width is estimated. These have known 
 - Chinese, Japanese and Korean, but not their own punctuation or their rarest characters
 - ASCII's and Latin-1's digits and signs, dashes, quotation marks, and the symbols from U+2600 to
   U+27BF
-- Emoji
+- Emoji. One of several code points, such as a flag or a family, takes the room of one
 - The invisible joiners and direction marks, U+200C to U+200F, and the variation selectors
 
 Any other character gets a wide sign's room, which is twice the size of the lettering. So does any
 other accent, or one that's on a letter of another script, since it may be drawn as a box. A few
 signs that are as long as words, such as U+FDFD, get more. A heading with such characters may be
-smaller than it need be. One may overflow if the browser lacks a font for a listed script.
+smaller than it need be. One may overflow if the browser lacks a font for a listed script, or draws a
+joined emoji in parts.
 
 ## How sure it is
 Here a *solution* starts from the front, ends with 1 on top, never turns the packet over and never

@@ -26,6 +26,9 @@ WORDS = [
     "1\ufe0f\u20e3",
     "\u2764\ufe0f",
     "生日快乐🎉",
+    "🏴\U000e0067\U000e0062\U000e0073\U000e0063\U000e0074\U000e007fWW",
+    "👨\u200d👩\u200d👧\u200d👦WW",
+    "👍🏽🇬🇪🎉🏽",
 ]
 # The ideographs and Korean syllables that are left out are all as wide as their neighbors.
 BLOCKS = [(0x21, 0x3410), (0x4DC0, 0x4E10), (0xA000, 0xAC10), (0xFB00, 0x10000)]

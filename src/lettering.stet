@@ -29,10 +29,17 @@ const wide_sign = 200
 
 // A sign is what a reader takes for one character, such as a letter with its accents.
 fn sign_width(sign: [Char]) -> Int {
+  joined = emoji.leading_size(sign)
+  if joined > 1 { return emoji_width + side_by_side(sign[joined..]) }
+
   base = sign[0]
   spaced = sign.filter(character => not sits_on(base, character))
   extra = if spaced.size < sign.size and is_plain_letter(base) { overhang } else { 0 }
-  spaced.sum(character => known_width(character) else wide_sign) + extra
+  side_by_side(spaced) + extra
+}
+
+fn side_by_side(characters: [Char]) -> Int {
+  characters.sum(character => known_width(character) else wide_sign)
 }
 
 fn is_plain_letter(character: Char) -> Bool { character is 'A'..='Z' | 'a'..='z' }
@@ -60,9 +67,8 @@ table is_usual_accent(script: unicode.Script, accent: Char) -> Bool {
 }
 
 fn known_width(character: Char) -> Int? {
-  // The mark that asks for an emoji widens the sign before it. The others only choose its shape.
-  if character == '\u{fe0f}' { return emoji_width }
-  if character is '\u{fe00}'..='\u{fe0e}' | '\u{e0100}'..='\u{e01ef}' { return 0 }
+  // A variation selector only chooses the shape of the character before it.
+  if character is '\u{fe00}'..='\u{fe0f}' | '\u{e0100}'..='\u{e01ef}' { return 0 }
   if is_accent(character) { return none }
 
   // As text, the keyboard is wider than a picture.
