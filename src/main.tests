@@ -435,6 +435,12 @@ test "refuses a title that's blank, too long or can't be shown, and writes nothi
     "Sam\u{2028}is 40",
     "Sam\u{2029}is 40",
     "Sam\u{ffff}",
+    "\u{200e}",
+    "\u{ad}",
+    "\u{3164}",
+    "\u{ad} \u{3164}",
+    "Sam\u{202e}",
+    "\u{2067}Sam\u{2069} is 40",
   )
 
   (options, first_file) = each(("", "front.svg"), ("--guests 3", "for-3-guests.html"))
