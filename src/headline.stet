@@ -11,6 +11,17 @@ const longest_title = 60
 
 // Returns none unless a page can show just what was typed.
 pub fn read_title(typed: [u8]) -> Text? {
+  // A heading always has something to see, and nothing that overrides the order of its words.
+  claim if result is some(title) {
+    title.char_list()
+      .any(character => not character.is_space() and not unicode.is_default_ignorable(character))
+  }
+
+  claim if result is some(title) {
+    title.char_list()
+      .all(character => character is not '\u{202a}'..='\u{202e}' | '\u{2066}'..='\u{2069}')
+  }
+
   text = try typed.utf8()
   if text.is_blank() or text.char_count() > longest_title { return none }
   if not text.char_list().all(character => can_be_shown(character)) { return none }

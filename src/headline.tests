@@ -174,3 +174,18 @@ test "a heading runs the way that most of its title's words do, on every page" (
     expect runs_from_right(svg) == expected
   }
 }
+
+test "an invisible character is accepted beside a visible one, unless it overrides the direction" {
+  ranges = unicode.property_ranges("Default_Ignorable_Code_Point") else panic("no such property")
+  for range in ranges.chunks(2) {
+    for code in range[0]..=range[1] {
+      invisible = Char.of(u32(code)) else panic("not a character")
+      expect read_title("{invisible}") is none
+      expect read_title(" {invisible}\u{a0}{invisible}") is none
+
+      title = "Sam{invisible}"
+      is_override = code is 0x202a..=0x202e | 0x2066..=0x2069
+      expect read_title(title) == if is_override { none } else { some(title) }
+    }
+  }
+}
