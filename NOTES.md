@@ -59,9 +59,9 @@
 - A heading keeps its usual size unless it might run off the page, or into a key's letter. Then it's
   set just small enough, on the same baseline. Its width is estimated for a wide font, so it may
   leave room to spare. A pile of more than three accents on one letter makes it smaller too.
-- A title is refused if it's only spaces of any kind, including no-break and zero-width ones.
-  Unicode's line and paragraph separators count as line breaks. Bytes that aren't UTF-8, U+FFFE and
-  U+FFFF are refused too, since no page could show them as typed.
+- In refusing a title, a space of any width counts as a space, and Unicode's line and paragraph
+  separators count as line breaks. Bytes that aren't UTF-8, U+FFFE and U+FFFF are refused too, since
+  no page could show them as typed.
 - Whatever follows `--title` is the title, even if it starts with a dash.
 - A title's direction is its whole heading's, and ": the key" and ": hints" don't count as words.
   Words are split at spaces of any width, including no-break ones. A title with no letter runs from

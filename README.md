@@ -44,10 +44,12 @@ letter's hints, to read out one at a time to a guest who's stuck, and then has e
 
 ## A title
 `--title TEXT` puts your words in place of "Fold the Pages in Order" at the head of every front, key
-and page of hints, for a lone puzzle or a pack. It takes 1 to 60 characters in any language, but not
-only spaces, and no control character such as a tab or a line break. A heading that might not fit on
-its line is set smaller, which on a front begins at about 30 letters. The files' names stay the
-same, so a run replaces the same puzzle's files whatever title they had.
+and page of hints, for a lone puzzle or a pack. It takes 1 to 60 characters in any language, counted
+as code points. They can't all be spaces or invisible (Unicode's default-ignorable characters). None
+may be a control character, such as a tab or a line break, or one of the direction controls U+202A
+to U+202E and U+2066 to U+2069. A heading that might not fit is set smaller, on one line, which on a
+front begins at about 30 letters. The files' names stay the same, so a run replaces the same
+puzzle's files whatever title they had.
 
 A heading runs from the right if most of the title's words are in a right-to-left script, such as
 Hebrew or Arabic, and from the left if most aren't. The title is split at spaces, each word counts

@@ -23,13 +23,22 @@ pub fn read_title(typed: [u8]) -> Text? {
   }
 
   text = try typed.utf8()
-  if text.is_blank() or text.char_count() > longest_title { return none }
-  if not text.char_list().all(character => can_be_shown(character)) { return none }
+  characters = text.char_list()
+  if characters.size > longest_title { return none }
+  if not characters.any(character => is_visible(character)) { return none }
+  if not characters.all(character => can_be_shown(character)) { return none }
   text
+}
+
+fn is_visible(character: Char) -> Bool {
+  not character.is_space() and not unicode.is_default_ignorable(character)
 }
 
 fn can_be_shown(character: Char) -> Bool {
   if character is '\u{fffe}' | '\u{ffff}' { return false }  // XML has no way to write these.
+
+  // These embed, override or isolate a direction, and would reach the words after the title.
+  if character is '\u{202a}'..='\u{202e}' | '\u{2066}'..='\u{2069}' { return false }
   unicode.category(character) is not :control | :line_separator | :paragraph_separator
 }
 

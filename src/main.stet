@@ -94,7 +94,7 @@ fn refuse_size(grade: Grade, grid: Grid) -> u8 {
 fn refuse_title() -> u8 {
   io.report(
     2,
-    "fold-pages: --title must be 1 to 60 characters of UTF-8, not all spaces, and without control characters such as tabs or line breaks",
+    "fold-pages: --title must be 1 to 60 characters of UTF-8, not all spaces or invisible, and without control characters such as tabs, line breaks or direction overrides (U+202A to U+202E, U+2066 to U+2069)",
   )
 }
 
