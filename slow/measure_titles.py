@@ -35,6 +35,7 @@ BLOCKS = [(0x21, 0x3410), (0x4DC0, 0x4E10), (0xA000, 0xAC10), (0xFB00, 0x10000)]
 BLOCKS += [(0x1D400, 0x1D800), (0x1F000, 0x1FB00)]
 SIGNS = [chr(code) for block in BLOCKS for code in range(*block)]
 SIGNS.remove("\u0e33")  # With no font for Thai, this is two boxes. README.md gives that limit.
+SIGNS = [sign for sign in SIGNS if sign not in "\u115f\u1160\u3164\uffa0"]  # invisible, so refused
 BASES = ["n", "l", "ж", "\u05d5", "\u0628", "ა", "4", "4 ", "🎉"]
 MEASURE = """<script>
 document.body.textContent = JSON.stringify([...document.querySelectorAll("svg")].map(page =>
