@@ -29,6 +29,8 @@ WORDS = [
     "🏴\U000e0067\U000e0062\U000e0073\U000e0063\U000e0074\U000e007fWW",
     "👨\u200d👩\u200d👧\u200d👦WW",
     "👍🏽🇬🇪🎉🏽",
+    "🎉 🏽 🏽",
+    "d\ufe0e\u0340",
 ]
 # The ideographs and Korean syllables that are left out are all as wide as their neighbors.
 BLOCKS = [(0x21, 0x3410), (0x4DC0, 0x4E10), (0xA000, 0xAC10), (0xFB00, 0x10000)]

@@ -198,3 +198,11 @@ test "a skin tone, a keycap or half a flag that has nothing to join takes room o
 
   expect room_after(before, stray) >= width("🎉")
 }
+
+test "a space has an emoji's room if a skin tone takes it into the emoji's font" {
+  expect width("🎉{each(" ", "\u{a0}")}🏽") >= 3 * 125
+}
+
+test "the two obsolete tone marks, which are boxes beside a variation selector, get room" {
+  expect room_after("d\u{fe0e}", each('\u{340}', '\u{341}')) >= 200
+}
