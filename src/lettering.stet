@@ -32,7 +32,12 @@ fn sign_width(sign: [Char]) -> Int {
   joined = emoji.leading_size(sign)
   if joined > 1 { return emoji_width + side_by_side(sign[joined..]) }
 
+  // A stray skin tone may take its base into the emoji's font, where even a space is wide.
   base = sign[0]
+  if joined == 0 and sign.any(character => emoji.is_picture(character)) {
+    return emoji_width + side_by_side(sign)
+  }
+
   spaced = sign.filter(character => not sits_on(base, character))
   extra = if spaced.size < sign.size and is_plain_letter(base) { overhang } else { 0 }
   side_by_side(spaced) + extra
@@ -53,7 +58,7 @@ fn sits_on(base: Char, accent: Char) -> Bool {
 }
 
 table is_usual_accent(script: unicode.Script, accent: Char) -> Bool {
-  :latin or :greek or :cyrillic | '\u{300}'..='\u{341}'              => true
+  :latin or :greek or :cyrillic | '\u{300}'..='\u{33f}'              => true
   :hebrew                       | '\u{591}'..='\u{5c7}'              => true
   :arabic                       | '\u{64b}'..='\u{655}' or '\u{670}' => true
   :devanagari                   | '\u{900}'..='\u{97f}'              => true
