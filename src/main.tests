@@ -411,6 +411,29 @@ test "a pack's title is in both of its files, and not in what it prints" with sc
   })
 }
 
+test "a title in any script, or with invisible marks among its words, is saved as it was typed"
+    with scenarios {
+  flag = "🏴\u{e0067}\u{e0062}\u{e0073}\u{e0063}\u{e0074}\u{e007f}"
+  title = each(
+    "㊗㊗㊗㊗㊗㊗㊗㊗ Sam 40 ㊗㊗㊗㊗㊗㊗㊗㊗",
+    "გილოცავთ დაბადების დღეს, ძვირფასო ნინო, ყველა ჩვენგანისგან!",
+    "\u{200e}\u{5e9}\u{5e8}\u{5d4}'s 40th birthday party",
+    "{flag} Burns Night {flag}",
+  )
+
+  name = "medium-3x4-1-a4"
+  (options, stdout) = each(
+    ("", "{name}-front.svg\n{name}-back.svg\n{name}-key.svg\n"),
+    ("--guests 1", "{name}-for-1-guests.html\n{name}-for-1-host.html\nA: seed 1, 1 sheet\n"),
+  )
+
+  with_tool(() => {
+    expect run_command("party --seed 1 {options} {shlex.join(["--title", title])}")
+      == CommandResult { stdout }
+    expect heading_of("party/{stdout.lines()[0]}") == title.replace("'", "&#39;")
+  })
+}
+
 test "a run replaces the same puzzle's or pack's files, whatever title they had" with scenarios {
   options = each("--seed 1", "--seed 1 --guests 2")
   with_tool(() => {
