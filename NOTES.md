@@ -1,9 +1,9 @@
 # Notes
 
 ## Open questions about the spec
-- A heading is to be whole, on one line and in today's lettering, but 60 characters of that are
-  about twice as wide as the paper. Rule 9 wins, so a heading that might not fit is set smaller.
-  Would the owner rather have a shorter limit, or two lines?
+- U+200E or U+200F typed first overrules the direction of a "mixed" title. That's taken to mean one
+  with letters of both directions, so a title that's all Hebrew runs from the right even after
+  U+200E. Should the mark overrule there too?
 
 ## Rules that must always hold
 1. If I follow the key, I end with one pile that reads 1, 2, 3 and so on from the top, with every
@@ -35,6 +35,7 @@
 15. A title changes only the headings. The grid, the numbers, the letters, the hints and the key's
     steps are the same as without it, and so are the files' names and all that's printed.
 16. Whatever title is accepted, the files open in a browser and show it as plain text.
+17. My files stay byte for byte as they are if I give no title, or a title of only ASCII.
 
 ## Other rules that a user would notice
 - There are no tucks. A fold takes every layer that lies on one side of a crease, and lays it on the
@@ -48,8 +49,8 @@
   in half may move either half. The key ends with 1 on top, which may be upside down.
 - In a key, a fold's arrow keeps at least 2 mm from the side view and its label.
 - A pack tries its first seed and then each next one up. It keeps the puzzle that a seed makes
-  alone, unless a kept one's front has the same numbers in the same places, so a mirror image counts
-  as another sheet. It stops at one for each guest, after 300 seeds, or after the largest seed.
+  alone, unless a kept one's front has the same numbers in the same places. It stops at one for each
+  guest, after 300 seeds, or after the largest seed.
 - A pack's letters run from A to Z, then AA to AZ, then BA and on. The guests get them in that
   order, starting again from A if they run out.
 - The letter is in the top left corner of the front, and right behind that on the back. It's on that

@@ -29,7 +29,8 @@ the key to yourself.
 ## A party pack
 `--guests N`, for N from 1 to 100, makes a different puzzle for each guest, from the seed and those
 after it, and gives each a letter. If 300 seeds don't make enough, as when there are only the eight
-easy sheets, the puzzles are dealt again from A. The largest pack takes about 5 seconds.
+easy sheets, the puzzles are dealt again from A. A mirror image counts as another sheet, so that a
+pack you've printed keeps its letters. The largest pack takes about 5 seconds.
 
     $ tmp/main party --guests 3 --seed 1
     medium-3x4-1-a4-for-3-guests.html
@@ -58,22 +59,23 @@ decides. If the title mixes letters of both kinds, you can overrule this by typi
 the left, or U+200F, for the right.
 
 The browser picks the font, so a heading's width is estimated. These have known widths:
-- Latin, Greek and Cyrillic, with the common accents, but not polytonic Greek or the rare Latin
-  letters past U+02FF
+- Latin, Greek and Cyrillic, with the accents from U+0300 to U+033F, but not polytonic Greek or the
+  rarest letters
 - Georgian and Armenian
 - Hebrew, Arabic and Persian, with their vowel marks
 - Devanagari, Bengali, Gurmukhi, Gujarati, Thai and Lao
 - Chinese, Japanese and Korean, but not their own punctuation or their rarest characters
-- ASCII's and Latin-1's digits and signs, dashes, quotation marks, and the symbols from U+2600 to
-  U+27BF
-- Emoji. One of several code points, such as a flag or a family, takes the room of one
+- ASCII's and Latin-1's digits and signs, the punctuation from U+2000 to U+2030, and the symbols
+  from U+2600 to U+27BF and from U+1F000 to U+1FAFF
+- Emoji, apart from ⌨ without U+FE0F. An emoji of several code points, such as a flag or a family,
+  takes the room of one emoji
 - The invisible joiners and direction marks, U+200C to U+200F, and the variation selectors
 
 Any other character gets a wide sign's room, which is twice the size of the lettering. So does any
 other accent, or one that's on a letter of another script, since it may be drawn as a box. A few
 signs that are as long as words, such as U+FDFD, get more. A heading with such characters may be
-smaller than it need be. One may overflow if the browser lacks a font for a listed script, or draws a
-joined emoji in parts.
+smaller than it need be. One may overflow if the browser lacks a font for a listed script, or draws
+a joined emoji in parts.
 
 ## How sure it is
 Here a *solution* starts from the front, ends with 1 on top, never turns the packet over and never
@@ -103,13 +105,15 @@ program's own list of the folds that are allowed, which is only tested.
   All three are drawn with that puzzle's letter. Joining the pages into files is only tested.
 - The folds that hints give away are a key's first two, but never its last. Listing them under the
   right letter is only tested.
-- A run that exits with 2 writes nothing. Which options are refused is only tested.
+- A title is accepted only if it has a character that's neither a space nor default-ignorable, and
+  none of the nine direction controls. That good titles are accepted is only tested.
+- A run that exits with 2 writes nothing. Which options make it do so is only tested.
 - Nothing is printed on standard output until the saving is over, so a closed pipe, as with
   `| head -1`, can't cost you a page.
 
 That a heading fits the page is **not proved**. Its size comes from an estimate of its width, and
-only the arithmetic from that estimate to a size is proved. For some scripts and signs the estimate
-is wrong, so that the heading is too small or runs off the paper (see REVIEWS.md).
+only the arithmetic from that estimate to a size is proved. The estimate has the limits that are
+given under "A title".
 
 **Checked on every run,** and it's proved that no puzzle skips the check:
 - A sheet is graded easy if its numbers snake back and forth as an accordion's do, and never
@@ -145,9 +149,15 @@ is wrong, so that the heading is too small or runs off the paper (see REVIEWS.md
   been tried, and no real printer.
 - A title changes only the headings, and Python's XML and HTML parsers read awkward ones back as
   plain text. Bad titles are refused. Without one, the bytes of two puzzles' and two packs' files
-  are compared with a record of them.
+  are compared with a record of them, and so are a puzzle's and a pack's for 157 titles of ASCII.
+- A heading runs the way that the rule above says, on every kind of page, for random mixes of
+  English, Hebrew, numbers and emoji.
+- Each unlisted character up to U+1FFFF gets a wide sign's room, though those that share a block
+  with listed ones aren't tried. So does an accent on a letter of another script. Georgian's and
+  Armenian's everyday letters get a little more than their measured widths. Random emoji of every
+  kind take the room of one.
 - Headings of every length stay on the paper and clear of a key's letter. slow/measure_titles.py,
-  which has to be run by hand, measures about 2,800 titles in Chromium, in Liberation Serif and
-  DejaVu Serif. Georgia and the fonts for Asian scripts haven't been measured, so their widths are
-  generous guesses.
+  which takes minutes and has to be run by hand, measures about 31,000 titles in Chromium, in
+  Liberation Serif and DejaVu Serif. Georgia, Georgian's modern capitals and the fonts for Asian
+  scripts haven't been measured, so their widths are generous guesses.
 - A run leaves other puzzles' and packs' files alone, and exits with 1 if it can't save its own.
