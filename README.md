@@ -55,8 +55,8 @@ puzzle's files whatever title they had.
 A heading runs from the right if most of the title's words are in a right-to-left script, such as
 Hebrew or Arabic, and from the left if most aren't. The title is split at spaces, each word counts
 by its first letter, and words with no letter are skipped. On a tie, the title's first letter
-decides. If the title mixes letters of both kinds, you can overrule this by typing U+200E first, for
-the left, or U+200F, for the right.
+decides. You can overrule this by typing U+200E first, for the left, or U+200F, for the right, but
+only in a title that has letters of both directions.
 
 The browser picks the font, so a heading's width is estimated. These have known widths:
 - Latin, Greek and Cyrillic, with the accents from U+0300 to U+033F, but not polytonic Greek or the
