@@ -43,6 +43,14 @@ test "each grade has its usual size" with scenarios {
   })
 }
 
+test "a negative seed keeps its sign in the names" with scenarios {
+  name = "hard-4x4--5-a4"
+  with_tool(() => {
+    expect run_command("party/games --grade hard --seed -5")
+      == CommandResult { stdout: "{name}-front.svg\n{name}-back.svg\n{name}-key.svg\n" }
+  })
+}
+
 test "a seed that the command chose makes the same puzzle again" with scenarios {
   with_tool(() => {
     first = run_command("first")
@@ -107,6 +115,18 @@ test "a run that can't save its key names no page" with scenarios {
   })
 }
 
+test "the files that were saved before a failure stay" with scenarios {
+  (options, ending, count) = each(("", "key.svg", 2), ("--guests 2", "for-2-host.html", 1))
+  with_tool(() => {
+    write_file("party/medium-3x4-1-a4-{ending}/notes", "a folder has the last file's name")
+    expect run_command("party --seed 1 {options}").exit_code == 1
+    for name in run_command("whole --seed 1 {options}").stdout.lines()[..count] {
+      expect read_file("party/{name}") is not none
+      expect read_file("party/{name}") == read_file("whole/{name}")
+    }
+  })
+}
+
 test "refuses an unknown grade, paper or option, and a seed that isn't a number" with scenarios {
   option = each("--grade fiendish", "--paper a3", "--colour red", "--seed one")
   with_tool(() => {
@@ -119,7 +139,8 @@ test "refuses a size that isn't a small grid" with scenarios {
   size = each("1x4", "6x2", "3", "3x", "3x4x5", "99999999999999999999x2")
   with_tool(() => {
     result = run_command("out --size {size}")
-    expect result.exit_code == 2 and result.stderr.contains("each from 2 to 5")
+    expect result.exit_code == 2 and result.stdout == ""
+    expect result.stderr.contains("--size") and result.stderr.contains("each from 2 to 5")
   })
 }
 
@@ -343,10 +364,11 @@ test "refuses a number of guests that isn't from 1 to 100" with scenarios {
 }
 
 test "refuses a pack of a size that has no sheet of its grade" with scenarios {
+  (options, size, grade) = each(("--grade hard", "2x4", "hard"), ("--seed 1", "2x2", "medium"))
   with_tool(() => {
-    expect run_command("out --grade hard --size 2x4 --guests 5") == CommandResult {
+    expect run_command("out {options} --size {size} --guests 5") == CommandResult {
       exit_code: 2,
-      stderr: "fold-pages: no 2x4 sheet is hard; try 3x3 or larger\n",
+      stderr: "fold-pages: no {size} sheet is {grade}; try 3x3 or larger\n",
     }
   })
 }
@@ -361,6 +383,7 @@ test "a title heads a lone front and key, and changes neither the back nor the n
     ("--seed 1", "medium-3x4-1-a4", "Sam is 40", "Sam is 40"),
     ("--seed 1", "medium-3x4-1-a4", "X", "X"),
     ("--seed 1", "medium-3x4-1-a4", "--Sam--", "--Sam--"),
+    ("--seed 1", "medium-3x4-1-a4", "--guests", "--guests"),
     ("--seed 1", "medium-3x4-1-a4", "🎉".repeat(60), "🎉".repeat(60)),
     ("--seed 1", "medium-3x4-1-a4", "</text><script>&lt;", "&lt;/text&gt;&lt;script&gt;&amp;lt;"),
     (
@@ -409,6 +432,17 @@ test "a pack's title is in both of its files, and not in what it prints" with sc
     expect read_file("party/{name}-guests.html") == pack_files.for_guests(pack, :a4, "Tom & Jo <3")
     expect read_file("party/{name}-host.html") == pack_files.for_host(pack, :a4, "Tom & Jo <3")
   })
+}
+
+test "a pack takes a title of the greatest length" with scenarios {
+  title = "Happy fortieth birthday, Sam, from all of us at number nine!"
+  lines: List<Str> = ["A: seed 1, 1 sheet", "B: seed 2, 1 sheet"]
+
+  expect_pack(
+    "--guests 2 --seed 1 --paper letter --title '{title}'",
+    "medium-3x4-1-letter-for-2",
+    lines,
+  )
 }
 
 test "a title in any script, or with invisible marks among its words, is saved as it was typed"
