@@ -18,8 +18,14 @@ pub fn is_picture(character: Char) -> Bool {
   Int(character) > 127 and is_in(emoji_ranges, character)
 }
 
+// How many of the first characters make one emoji, if they start one of several code points.
+pub fn sequence_size(characters: [Char]) -> Int? {
+  size = leading_size(characters)
+  if size > 1 { size } else { none }
+}
+
 // How many of the first characters make one emoji, which is 0 if they don't start one.
-pub fn leading_size(characters: [Char]) -> Int {
+fn leading_size(characters: [Char]) -> Int {
   size = part_size(characters)
   if size > 0 and characters[size..] is ['\u{200d}', next, ..] and is_picture(next) {
     return size + 1 + leading_size(characters[size + 1..])
