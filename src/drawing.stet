@@ -3,6 +3,8 @@
 import markup
 import ./sheet { Face }
 
+pub const program_name: Str = "Fold the Pages in Order"
+
 pub table Paper | width: Int | height: Int {
   a4            | 2100       | 2970
   letter        | 2159       | 2794
@@ -24,12 +26,15 @@ pub data Point { x: Int, y: Int }
 
 pub fn Point.moved(self, right: Int, down: Int) -> Point { Point { x: @x + right, y: @y + down } }
 
+// What a browser's tab says of a file that holds `subject`. The party's title is no part of it.
+pub fn tab(subject: Str) -> Html { "<title>{program_name}: {subject}</title>" }
+
 // The wrapper is plain text because Html allows no style in an SVG, and without the `@page` rule a
 // browser adds margins of its own when it prints.
-pub fn page(paper: Paper, title: Str, parts: [Html]) -> Text {
+pub fn page(paper: Paper, subject: Str, parts: [Html]) -> Text {
   width = F64(paper.width)
   height = F64(paper.height)
-  body: Html = "<title>{title}</title>\n{parts}"
+  body: Html = "{tab(subject)}\n{parts}"
   """
     <svg xmlns="http://www.w3.org/2000/svg" width="{width / 10.0}mm" height="{height / 10.0}mm" viewBox="{-width / 2.0} 0 {width} {height}" font-family="Helvetica, Arial, sans-serif" text-anchor="middle">
     <style>@page \{ size: {paper.name}; margin: 0 }</style>
@@ -46,7 +51,8 @@ pub fn label(at: Point, size: Int, text: Str, color: Str = ink) -> Html {
   "<text x=\"{at.x}\" y=\"{at.y}\" font-size=\"{size}\" fill=\"{color}\">{text}</text>\n"
 }
 
-pub fn heading(at: Point, size: Int, text: Str, runs_from_right: Bool = false) -> Html {
+// The same in a bold serif, for a heading, a step's number or a pack's letter.
+pub fn bold_label(at: Point, size: Int, text: Str, runs_from_right: Bool = false) -> Html {
   direction: Literal? = if runs_from_right { "rtl" } else { none }
   """
     <text x="{at.x}" y="{at.y}" font-size="{size}" fill="{ink}" font-family="Georgia, serif" font-weight="bold" direction="{direction}">{text}</text>

@@ -1,7 +1,7 @@
 // Draws the host's list of hints, with an entry for each puzzle of a pack.
 import markup
-import ./drawing { Paper, Point, content_width, faint_ink, group, heading, label, stroke }
-import ./headline { usual_title }
+import ./drawing { Paper, Point, content_width, faint_ink, group, bold_label, label, stroke }
+import ./heading { usual_title }
 import ./key_page
 import ./packet { Fold }
 import ./party { Entry }
@@ -42,7 +42,7 @@ fn page(entries: [Entry], paper: Paper, title: Str) -> Text {
     parts.push(group("entry", row(entry, list_top + index * entry_height)))
   }
 
-  drawing.page(paper, "Fold the Pages in Order: hints", parts)
+  drawing.page(paper, "hints", parts)
 }
 
 fn introduction(title: Str) -> List<Html> {
@@ -53,7 +53,7 @@ fn introduction(title: Str) -> List<Html> {
     "forward goes toward you, on top of the rest, and behind goes underneath.",
   ]
 
-  var parts: List<Html> = [headline.draw(180, 72, title, ": hints")]
+  var parts: List<Html> = [heading.draw(180, 72, title, ": hints")]
   for index, line in lines {
     parts.push(label(Point { x: 0, y: 260 + index * 48 }, 34, line))
   }
@@ -68,7 +68,7 @@ fn introduction(title: Str) -> List<Html> {
 fn row(entry: Entry, top: Int) -> List<Html> {
   var parts: List<Html> = [
     stroke("M{-content_width / 2} {top}h{content_width}", faint_ink, 2),
-    heading(Point { x: letter_x, y: top + 60 }, 56, entry.letter),
+    bold_label(Point { x: letter_x, y: top + 60 }, 56, entry.letter),
     label(Point { x: letter_x, y: top + 102 }, 27, "seed {entry.puzzle.seed}", faint_ink),
   ]
 

@@ -51,8 +51,8 @@ test "each hint stands under its number" {
   pack = pack_of(:easy, Grid { columns: 3, rows: 3 }, 1, 1)
   lines = elements(draw(pack.entries, :a4)[0], "text")
   for index, hint in hints(pack.entries[0].puzzle.key) {
-    [title, line] = lines.filter(text => ["Hint {index + 1}", hint].has(words_of(text)))
+    [number, line] = lines.filter(text => ["Hint {index + 1}", hint].has(words_of(text)))
       else panic("no hint {index + 1}")
-    expect box(title).left + box(title).right == box(line).left + box(line).right
+    expect box(number).left + box(number).right == box(line).left + box(line).right
   }
 }

@@ -1,8 +1,8 @@
 // Draws the host's key: a panel for each fold, and then the finished pile.
 import markup
-import ./drawing { Paper, Point, content_width, faint_ink, group, heading, label, rectangle }
+import ./drawing { Paper, Point, content_width, faint_ink, group, bold_label, label, rectangle }
 import ./fold_picture
-import ./headline { usual_title }
+import ./heading { usual_title }
 import ./lettering
 import ./packet { Fold, Packet }
 import ./puzzle { Puzzle }
@@ -32,7 +32,7 @@ pub fn draw(puzzle: Puzzle, paper: Paper, letter: Str? = none, title: Str = usua
   var parts = introduction(puzzle, title, heading_room(letter))
   var packet = Packet.flat(puzzle.sheet.grid)
   if letter is some(text) {
-    parts.push(group("letter", [heading(Point { x: letter_x, y: 220 }, letter_size, text)]))
+    parts.push(group("letter", [bold_label(Point { x: letter_x, y: 220 }, letter_size, text)]))
   }
 
   for index, fold in puzzle.key {
@@ -48,18 +48,18 @@ pub fn draw(puzzle: Puzzle, paper: Paper, letter: Str? = none, title: Str = usua
 
   pile_top = panels_top + puzzle.key.size.ceil_div(columns) * height
   parts.push(group("pile", finished_pile(puzzle.sheet, packet, pile_top)))
-  drawing.page(paper, "Fold the Pages in Order: key", parts)
+  drawing.page(paper, "key", parts)
 }
 
 fn heading_room(letter: Str?) -> Int {
-  text = letter else return headline.full_room
+  text = letter else return heading.full_room
   letter_right = letter_x + (lettering.width(text) * letter_size).ceil_div(200)
   2 * (-letter_right - letter_gap)
 }
 
 fn introduction(puzzle: Puzzle, title: Str, room: Int) -> List<Html> {
   [
-    headline.draw(180, 72, title, ": the key", room),
+    heading.draw(180, 72, title, ": the key", room),
     label(Point { x: 0, y: 240 }, 34, puzzle.label(), faint_ink),
     label(
       Point { x: 0, y: 310 },
@@ -78,7 +78,7 @@ fn Panel.draw(self, step: Int, sheet: Sheet, packet: Packet, fold: Fold) -> List
   bottom = @corner.moved(@width / 2, @height)
   frame: List<Html> = [
     rectangle(@corner, @width, @height, "none", outline: "#c9cedb"),
-    heading(@corner.moved(46, 70), 56, "{step}"),
+    bold_label(@corner.moved(46, 70), 56, "{step}"),
     label(bottom.moved(0, -74), 33, instruction(fold)),
     label(bottom.moved(0, -28), 27, contacts(sheet, packet, fold), faint_ink),
   ]

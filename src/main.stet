@@ -3,7 +3,7 @@ import cli
 import io
 import system
 import ./drawing { Paper }
-import ./headline
+import ./heading
 import ./key_page
 import ./pack_files
 import ./packet { Grid }
@@ -108,8 +108,8 @@ fn main() -> u8 {
   claim never uses Stdout except [Console.print, cli.read, cli.report]
 
   options = cli.read<Options>("fold-pages") catch e { return cli.report(e) }
-  typed = options.title?.text() else headline.usual_title
-  title = headline.read_title(system.raw_name_bytes(typed)) else return refuse_title()
+  typed = options.title?.text() else heading.usual_title
+  title = heading.read_title(system.raw_name_bytes(typed)) else return refuse_title()
   grid = options.size else options.grade.usual_grid
   seed = options.seed else Random.below(chosen_seeds)
   folder = options.folder.path()

@@ -1,7 +1,7 @@
 // These tests run the real main on a simulated machine.
 import shlex
 import server/scenarios { CommandResult, read_file, run_command, start_command, write_file }
-import ./picture { split_headline, words_of }
+import ./picture { split_heading, words_of }
 
 fn with_tool(scene: fn()) {
   scenarios.run(main, autostart: false, files: [("taken", "a file")], scene)
@@ -374,7 +374,7 @@ test "refuses a pack of a size that has no sheet of its grade" with scenarios {
 }
 
 fn heading_of(path: Str) -> Text {
-  words_of(split_headline(read_file(path) else panic("no {path}")).0)
+  words_of(split_heading(read_file(path) else panic("no {path}")).0)
 }
 
 test "a title heads a lone front and key, and changes neither the back nor the names"
@@ -403,8 +403,8 @@ test "a title heads a lone front and key, and changes neither the back nor the n
     expect run_command("plain {options}") == printed
     expect read_file("party/{name}-back.svg") == read_file("plain/{name}-back.svg")
     for page in ["front", "key"] {
-      expect read_file("party/{name}-{page}.svg").map(svg => split_headline(svg).1)
-        == read_file("plain/{name}-{page}.svg").map(svg => split_headline(svg).1)
+      expect read_file("party/{name}-{page}.svg").map(svg => split_heading(svg).1)
+        == read_file("plain/{name}-{page}.svg").map(svg => split_heading(svg).1)
     }
   })
 }

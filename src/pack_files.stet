@@ -1,19 +1,18 @@
 // Puts a pack's pages in order, in one file for the guests and one for the host.
-import markup
 import ./drawing { Paper }
-import ./headline { usual_title }
+import ./heading { usual_title }
 import ./hint_page
 import ./key_page
 import ./party { Pack }
 import ./sheet_page
 
 pub fn for_guests(pack: Pack, paper: Paper, title: Str = usual_title) -> Text {
-  document(paper, "Fold the Pages in Order: the guests' sheets", guest_pages(pack, paper, title))
+  document(paper, "the guests' sheets", guest_pages(pack, paper, title))
 }
 
 pub fn for_host(pack: Pack, paper: Paper, title: Str = usual_title) -> Text {
   pages = hint_page.draw(pack.entries, paper, title) + key_pages(pack, paper, title)
-  document(paper, "Fold the Pages in Order: the host's hints and keys", pages)
+  document(paper, "the host's hints and keys", pages)
 }
 
 fn guest_pages(pack: Pack, paper: Paper, title: Str) -> List<Text> {
@@ -47,15 +46,14 @@ fn key_pages(pack: Pack, paper: Paper, title: Str) -> List<Text> {
 
 // A browser rounds the paper's size. A page that ran over by a hair would be shrunk, or followed by
 // a blank one that parts fronts from their backs, so the last blank millimeter of each is cropped.
-fn document(paper: Paper, title: Str, pages: [Text]) -> Text {
-  heading: Html = "<title>{title}</title>"
+fn document(paper: Paper, subject: Str, pages: [Text]) -> Text {
   sections = pages.map(svg => "<section>\n{svg}</section>\n").join("")
   """
     <!doctype html>
     <html lang="en">
     <head>
     <meta charset="utf-8">
-    {heading.text()}
+    {drawing.tab(subject).text()}
     <style>
     @page \{ size: {paper.name}; margin: 0 }
     body \{ margin: 0 }

@@ -2,7 +2,7 @@
 import ./packet { Grid, Side }
 import ./paper_model
 import ./party { Guests }
-import ./picture { Numeral, between, numerals, split_headline, split_letter, words_of }
+import ./picture { Numeral, between, numerals, split_heading, split_letter, words_of }
 import ./puzzle { Grade }
 
 // The pictures of a file, which are all that its body holds.
@@ -101,8 +101,8 @@ test "a file is set to print on its paper, a page to a side" {
 
 // Nothing but the heading's words may differ.
 fn expect_headed(titled: Str, plain: Str, words: Str) {
-  (line, rest) = split_headline(titled)
-  (usual_line, usual_rest) = split_headline(plain)
+  (line, rest) = split_heading(titled)
+  (usual_line, usual_rest) = split_heading(plain)
   expect words_of(line) == words
   expect line.cut('>').0 == usual_line.cut('>').0 and rest == usual_rest
 }

@@ -58,7 +58,7 @@ pub fn split_letter(svg: Str) -> (Text, Text) {
 }
 
 // The text element that heads a page, and the page without it.
-pub fn split_headline(svg: Str) -> (Text, Text) {
+pub fn split_heading(svg: Str) -> (Text, Text) {
   (before, some(rest)) = svg.cut_text("<text ") else panic("there's no text")
   (inside, some(after)) = rest.cut_text("</text>\n") else panic("the text has no end")
   expect inside.contains("Georgia") and not inside.contains("<")

@@ -1,7 +1,7 @@
 // Draws one face of the sheet that a guest is given.
 import markup
-import ./drawing { Paper, Point, faint_ink, group, heading, ink, label, rectangle, stroke }
-import ./headline { usual_title }
+import ./drawing { Paper, Point, faint_ink, group, bold_label, ink, label, rectangle, stroke }
+import ./heading { usual_title }
 import ./puzzle { Puzzle }
 import ./sheet { Face }
 
@@ -65,12 +65,12 @@ pub fn draw(
       :back => Point { ..on_front, x: -on_front.x }
     }
 
-    parts.push(group("letter", [heading(at, 40, text)]))
+    parts.push(group("letter", [bold_label(at, 40, text)]))
   }
 
   footer = Point { x: 0, y: corner.y + height + 260 }
   parts.push(label(footer, 30, "{puzzle.label()} · {face.name}", faint_ink))
-  drawing.page(paper, "Fold the Pages in Order: {face.name}", parts)
+  drawing.page(paper, "{face.name}", parts)
 }
 
 fn crease(path: Str) -> Html { stroke(path, faint_ink, 4, :dotted) }
@@ -79,7 +79,7 @@ fn instructions(title: Str, squares: Int, grid_top: Int, grid_bottom: Int) -> Li
   above = Point { x: 0, y: grid_top }
   below = Point { x: 0, y: grid_bottom }
   [
-    headline.draw(grid_top - 170, 104, title),
+    heading.draw(grid_top - 170, 104, title),
     label(
       above.moved(0, -76),
       46,

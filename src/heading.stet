@@ -5,7 +5,7 @@ import ./direction
 import ./drawing { Point }
 import ./lettering
 
-pub const usual_title: Str = "Fold the Pages in Order"
+pub const usual_title: Str = drawing.program_name
 
 const longest_title = 60
 
@@ -54,7 +54,7 @@ pub fn draw(baseline: Int, size: Int, title: Str, ending: Str = "", room: Int = 
   text = title + ending
   for_accents = size * usual_pile / max(lettering.tallest_pile(text), usual_pile)
   fitted = fitted_size(for_accents, lettering.width(text), room)
-  drawing.heading(Point { x: 0, y: baseline }, fitted, text, direction.runs_from_right(title))
+  drawing.bold_label(Point { x: 0, y: baseline }, fitted, text, direction.runs_from_right(title))
 }
 
 // `width` is in hundredths of the size.

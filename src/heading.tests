@@ -2,11 +2,11 @@ import ./hint_page
 import ./key_page
 import ./packet { Grid }
 import ./party
-import ./picture { attribute, split_headline, whole, words_of }
+import ./picture { attribute, split_heading, whole, words_of }
 import ./drawing { Paper }
 import ./sheet_page
 
-fn size_of(svg: Str) -> Int { whole(attribute(split_headline(svg).0, "font-size")) }
+fn size_of(svg: Str) -> Int { whole(attribute(split_heading(svg).0, "font-size")) }
 
 // A front, a lone key, a key with the widest letter, and a page of hints.
 fn pages(title: Str, paper: Paper) -> List<Text> {
@@ -77,8 +77,8 @@ test "a title of any length is whole, in its place, on the paper and clear of a 
   endings = [("", 0), (": the key", 4800), (": the key", 4800), (": hints", 3576)]
   usual_pages = pages(usual_title, paper)
   for at, svg in pages(title, paper) {
-    (line, rest) = split_headline(svg)
-    (usual_line, usual_rest) = split_headline(usual_pages[at])
+    (line, rest) = split_heading(svg)
+    (usual_line, usual_rest) = split_heading(usual_pages[at])
     expect words_of(line) == title + endings[at].0 and rest == usual_rest
     expect ["x", "y", "fill", "font-family", "font-weight"].all(name => {
       attribute(line, name) == attribute(usual_line, name)
@@ -113,13 +113,13 @@ test "a tall pile of accents stays on the paper" {
   accents = each(1..=59)
   for svg in pages("a" + "\u{301}".repeat(accents), each(Paper.all)) {
     // A letter is three quarters of its size tall, and each accent adds a quarter.
-    baseline = whole(attribute(split_headline(svg).0, "y"))
+    baseline = whole(attribute(split_heading(svg).0, "y"))
     expect baseline - (3 + accents) * size_of(svg) / 4 >= picture.printable(svg).top
     expect size_of(svg) >= if accents <= 3 { 72 } else { 3 }
   }
 }
 
-fn runs_from_right(svg: Str) -> Bool { split_headline(svg).0.contains(` direction="rtl"`) }
+fn runs_from_right(svg: Str) -> Bool { split_heading(svg).0.contains(` direction="rtl"`) }
 
 test "a title in a right-to-left script sets its heading's direction" {
   for svg in pages("40 \u{5e9}\u{5e0}\u{5d4}!", :a4) { expect runs_from_right(svg) }
