@@ -15,7 +15,7 @@ pub const content_width = 1860
 
 pub const ink: Str = "#22304a"
 pub const faint_ink: Str = "#66718a"
-pub const accent: Str = "#c8372d"
+pub const red_ink: Str = "#c8372d"
 
 pub table tint(face: Face) -> Str {
   :front => "#ffffff"
@@ -83,8 +83,8 @@ pub fn stroke(path: Str, color: Str, width: Int, line: Line = :solid) -> Html {
 // The number on a square with sides of length `side`. Folding leaves many numbers upside down, so
 // each is underlined to tell a 6 from a 9.
 pub fn numeral(center: Point, side: Int, number: Int, is_upside_down: Bool = false) -> Html {
-  turn = if is_upside_down { 180 } else { 0 }
-  transform = "translate({center.x} {center.y}) rotate({turn})"
+  rotation = if is_upside_down { 180 } else { 0 }
+  transform = "translate({center.x} {center.y}) rotate({rotation})"
   underline = stroke("M{-side / 7} {side / 4}H{side / 7}", ink, side.ceil_div(50))
   """
     <g transform="{transform}"><text y="{side / 7}" font-size="{side * 9 / 20}" font-weight="bold" fill="{ink}">{number}</text>

@@ -1,6 +1,6 @@
 // Draws a packet from above, marked with the fold that comes next.
 import markup
-import ./drawing { Line, Point, accent, faint_ink, group, ink, label, rectangle, stroke }
+import ./drawing { Line, Point, faint_ink, group, ink, label, rectangle, red_ink, stroke }
 import ./packet { Fold, Layer, Packet, Way }
 import ./sheet { Sheet }
 
@@ -76,8 +76,8 @@ fn Marks.flap(self, width: Int) -> List<Html> {
   end = @crease_length
   outline = "M{@point(0, 0)}L{@point(-width, 0)}L{@point(-width, end)}L{@point(0, end)}"
   [
-    stroke(outline, accent, 7),
-    stroke("M{@point(0, -20)}L{@point(0, end + 20)}", accent, 7, :dashed),
+    stroke(outline, red_ink, 7),
+    stroke("M{@point(0, -20)}L{@point(0, end + 20)}", red_ink, 7, :dashed),
   ]
 }
 
@@ -87,7 +87,7 @@ fn Marks.arrow(self, flap_width: Int) -> List<Html> {
   tip = @point(reach, -14)
   arch = "M{@point(-reach, -14)}C{@point(-reach, -90)} {@point(reach, -100)} {tip}"
   head = "M{@point(reach - 20, -34)}L{tip}L{@point(reach + 13, -39)}"
-  [stroke(arch, accent, 6, line_style(@fold.way)), stroke(head, accent, 6)]
+  [stroke(arch, red_ink, 6, line_style(@fold.way)), stroke(head, red_ink, 6)]
 }
 
 // The finished fold seen edge on, with the flap above the rest or below it.
@@ -100,7 +100,7 @@ pub fn side_view(center: Point, way: Way) -> List<Html> {
   hinge = center.moved(-36, -rise / 2)
   [
     stroke("M{hinge.x} {hinge.y}h84", ink, 6),
-    stroke("M{hinge.x} {hinge.y}a13 13 0 0 {sweep} 0 {rise}h50", accent, 6),
+    stroke("M{hinge.x} {hinge.y}a13 13 0 0 {sweep} 0 {rise}h50", red_ink, 6),
     label(center.moved(0, 46), 22, "side view", faint_ink),
   ]
 }

@@ -1,6 +1,6 @@
 // Draws the host's list of hints, with an entry for each puzzle of a pack.
 import markup
-import ./drawing { Paper, Point, content_width, faint_ink, group, bold_label, label, stroke }
+import ./drawing { Paper, Point, bold_label, content_width, faint_ink, group, label, stroke }
 import ./heading { usual_title }
 import ./key_page
 import ./packet { Fold }

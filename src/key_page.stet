@@ -1,6 +1,6 @@
 // Draws the host's key: a panel for each fold, and then the finished pile.
 import markup
-import ./drawing { Paper, Point, content_width, faint_ink, group, bold_label, label, rectangle }
+import ./drawing { Paper, Point, bold_label, content_width, faint_ink, group, label, rectangle }
 import ./fold_picture
 import ./heading { usual_title }
 import ./lettering

@@ -10,10 +10,10 @@ import ./sheet_page
 
 fn expect_shows(svg: Str, leaves: [Leaf], numbers: [Int]) {
   drawn = picture.numerals(svg).map(numeral => {
-    (numeral.number, numeral.turn, picture.fill_at(svg, numeral.x, numeral.y) != "#ffffff")
+    (numeral.number, numeral.rotation, picture.fill_at(svg, numeral.x, numeral.y) != "#ffffff")
   })
 
-  expect drawn == leaves.map(leaf => (numbers[leaf.square], leaf.turn, leaf.shows_back))
+  expect drawn == leaves.map(leaf => (numbers[leaf.square], leaf.rotation, leaf.shows_back))
 }
 
 // The red outline holds just the squares that move, and the arrow leads from them to the rest.
@@ -56,7 +56,7 @@ fn expect_marks(step: Str, fold: Fold, columns: Int, rows: Int) {
 // Edge on, the red flap leaves one end of the packet, curls around outside it, and lies along it.
 fn read_side_view(step: Str) -> Way {
   [rest, flap] = paths_in(step, "side-view") else panic("no side view")
-  expect attribute(rest, "stroke") == drawing.ink and attribute(flap, "stroke") == drawing.accent
+  expect attribute(rest, "stroke") == drawing.ink and attribute(flap, "stroke") == drawing.red_ink
 
   [hinge, far_end] = trace_path(rest) else panic("the packet isn't a line")
   [start, curl, landing, tip] = trace_path(flap) else panic("the flap isn't a curl and a line")

@@ -6,7 +6,7 @@ fn Packet.leaves(self) -> List<List<Leaf>> {
     Leaf {
       square,
       shows_back: layer.shows_back(),
-      turn: if layer.is_upside_down() { 180 } else { 0 },
+      rotation: if layer.is_upside_down() { 180 } else { 0 },
     }
   }))
 }

@@ -2,8 +2,8 @@
 // as hands would, and shares none of the packet's arithmetic.
 import ./packet { Edge, Fold, Grid, Way }
 
-// `turn` is how far the print on the upper face is rotated, in degrees.
-pub data Leaf { square: Int, shows_back: Bool = false, turn: Int = 0 }
+// `rotation` is how far the print on the upper face is rotated, in degrees.
+pub data Leaf { square: Int, shows_back: Bool = false, rotation: Int = 0 }
 
 pub data Paper { rows: List<List<List<Leaf>>> }  // Each pile is listed from the top down.
 
@@ -18,17 +18,21 @@ pub fn flat(grid: Grid) -> Paper {
 }
 
 // Turns a pile over. Turning it like a calendar's page also leaves its print upside down.
-fn turned_over(pile: [Leaf], turn: Int) -> List<Leaf> {
+fn turned_over(pile: [Leaf], rotation: Int) -> List<Leaf> {
   pile.reversed().map(leaf => {
-    Leaf { square: leaf.square, shows_back: not leaf.shows_back, turn: (leaf.turn + turn) % 360 }
+    Leaf {
+      square: leaf.square,
+      shows_back: not leaf.shows_back,
+      rotation: (leaf.rotation + rotation) % 360,
+    }
   })
 }
 
 // Folds the first `depth` piles of a strip onto the rest.
-fn fold_start(strip: [List<Leaf>], fold: Fold, turn: Int) -> List<List<Leaf>> {
+fn fold_start(strip: [List<Leaf>], fold: Fold, rotation: Int) -> List<List<Leaf>> {
   var rest = copy strip[fold.depth..]
   for i, pile in strip[..fold.depth].reversed() {
-    flap = turned_over(pile, turn)
+    flap = turned_over(pile, rotation)
     rest[i] = if fold.way == :forward { flap + rest[i] } else { rest[i] + flap }
   }
 

@@ -3,7 +3,7 @@ import ./drawing { Point }
 import ./packet { Edge, Fold, Way }
 
 // A square's number as it's drawn: where its center is, and how far it's rotated.
-pub data Numeral { x: Int, y: Int, turn: Int, number: Int }
+pub data Numeral { x: Int, y: Int, rotation: Int, number: Int }
 
 // The text between the first `start` and the next `end`.
 pub fn between(text: Str, start: Str, end: Str) -> Str {
@@ -35,9 +35,9 @@ fn placement(group: Str) -> (Point, Int) {
 pub fn numerals(svg: Str) -> List<Numeral> {
   groups = svg.split_text("<g transform=").list()
   found = groups[1..].map(group => {
-    (center, turn) = placement(group)
+    (center, rotation) = placement(group)
     number = whole(between(between(group, "<text", "/text>"), ">", "<"))
-    Numeral { x: center.x, y: center.y, turn, number }
+    Numeral { x: center.x, y: center.y, rotation, number }
   })
 
   found.sorted_by(numeral => (numeral.y, numeral.x))
@@ -203,9 +203,9 @@ pub fn boxes(svg: Str) -> List<Box> {
   var found = List<Box>(), origin = Point { x: 0, y: 0 }, sign = 1
   for element in svg.split('<').list()[1..] {
     if element.starts_with("g transform=") {
-      (center, turn) = placement(element)
+      (center, rotation) = placement(element)
       origin = center
-      sign = if turn == 180 { -1 } else { 1 }
+      sign = if rotation == 180 { -1 } else { 1 }
     } else if element.starts_with("/g>") {
       origin = Point { x: 0, y: 0 }
       sign = 1

@@ -11,8 +11,8 @@ pub table Grade | usual_grid: Grid {
   hard          | Grid { columns: 4, rows: 4 }
 }
 
-// A sheet is hard if even its plainest solution changes direction this often.
-const hard_turns = 3
+// A sheet is hard if even its plainest solution has this many switches.
+const hard_switches = 3
 
 // Taking the best of a few keeps the puzzles surprising, while different seeds still differ.
 const shortlist_size = 8
@@ -27,7 +27,7 @@ pub type Puzzle {
   claim solver.is_plainest(@sheet, @key)
   claim @sheet.is_accordion() == (@grade == :easy)
 
-  // These spell out the numbers that README.md gives, so that a change to `hard_turns` is caught.
+  // These spell out the numbers that README.md gives, to catch a change to `hard_switches`.
   claim if @grade == :medium { 1 <= solver.switches(@key) <= 2 }
   claim if @grade == :hard {
     every folds: List<Fold> {
@@ -49,14 +49,14 @@ pub fn puzzle_from(sheet: Sheet, grade: Grade, seed: Int) -> Puzzle? {
   key = solver.plainest_solution(sheet)
     else panic("a sheet that was made by folding has a solution")
   if not sheet.is_solved_by(key) { panic("the solver's folds put the sheet in order") }
-  if (solver.turns(key) >= hard_turns) != (grade == :hard) { return none }
+  if (solver.count_switches(key) >= hard_switches) != (grade == :hard) { return none }
 
   proof solver.every_solution_switches(sheet, key)
   Puzzle { grade, seed, sheet, key }
 }
 
-// Changes of direction make the folds unexpected, and scattered numbers hide them.
-fn Puzzle.surprise(self) -> Int { solver.turns(@key) + @sheet.jumps() }
+// Switches make the folds unexpected, and scattered numbers hide them.
+fn Puzzle.surprise(self) -> Int { solver.count_switches(@key) + @sheet.jumps() }
 
 // Makes the puzzles of one grade and size. What it learns for one seed saves work for the next.
 pub type Maker {

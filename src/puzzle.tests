@@ -22,7 +22,7 @@ test "following the key with the plain model stacks the squares in order" {
 // The key's switches, its folds and its folds behind.
 fn key_counts(grade: Grade, columns: Side, rows: Side, seed: Int) -> (Int, Int, Int) {
   key = made(grade, Grid { columns, rows }, seed).key
-  (solver.turns(key), key.size, key.count(fold => fold.way == :behind))
+  (solver.count_switches(key), key.size, key.count(fold => fold.way == :behind))
 }
 
 test key_counts {

@@ -1,6 +1,6 @@
 // Draws one face of the sheet that a guest is given.
 import markup
-import ./drawing { Paper, Point, faint_ink, group, bold_label, ink, label, rectangle, stroke }
+import ./drawing { Paper, Point, bold_label, faint_ink, group, ink, label, rectangle, stroke }
 import ./heading { usual_title }
 import ./puzzle { Puzzle }
 import ./sheet { Face }

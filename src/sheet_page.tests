@@ -14,7 +14,7 @@ test "each number on the back is printed right behind the same number on the fro
   back = picture.numerals(draw(made, :back, paper))
 
   expect front.map(numeral => numeral.number) == made.sheet.numbers
-  expect front.all(numeral => numeral.turn == 0)
+  expect front.all(numeral => numeral.rotation == 0)
   expect back.size == front.size
   for numeral in front { expect back.has(Numeral { ..numeral, x: -numeral.x }) }
 

@@ -4,7 +4,7 @@ import ./sheet { Sheet }
 
 spec fn moves_columns(fold: Fold) -> Bool { fold.edge is :left | :right }
 
-// How often a fold of columns is followed by one of rows, or the other way around.
+// A switch is a fold of columns that's followed by one of rows, or the other way around.
 pub spec fn switches(folds: [Fold]) -> Int {
   claim result >= 0
 
@@ -12,8 +12,8 @@ pub spec fn switches(folds: [Fold]) -> Int {
   Int(moves_columns(folds[0]) != moves_columns(folds[1])) + switches(folds[1..])
 }
 
-// How often the folds switch between the sheet's two directions.
-pub fn turns(folds: [Fold]) -> Int {
+// The code's own count, which is kept apart from the definition that checks it.
+pub fn count_switches(folds: [Fold]) -> Int {
   claim result == switches(folds)
 
   var count = 0
@@ -24,7 +24,7 @@ pub fn turns(folds: [Fold]) -> Int {
   count
 }
 
-// No sheet is solved by folding in just one direction.
+// No sheet is solved without a switch.
 pub proof fn every_solution_switches(sheet: Sheet, folds: [Fold]) {
   require sheet.is_solved_by(folds)
   claim switches(folds) >= 1
@@ -49,9 +49,9 @@ proof fn only_strips_need_no_switch(sheet: Sheet, packet: Packet, folds: [Fold])
   }
 }
 
-// A person would sooner keep to one direction, make few folds, and fold toward themselves.
+// A person would sooner make few switches and few folds, and fold toward themselves.
 fn awkwardness(folds: [Fold]) -> (Int, Int, Int) {
-  (turns(folds), folds.size, folds.count(fold => fold.way == :behind))
+  (count_switches(folds), folds.size, folds.count(fold => fold.way == :behind))
 }
 
 // What "plainer" means, apart from the code that ranks the solutions.

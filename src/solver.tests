@@ -2,7 +2,7 @@ import ./explore
 import ./packet { Grid }
 import ./paper_model
 
-fn count_turns(folds: [Fold]) -> Int {
+fn switches_plainly(folds: [Fold]) -> Int {
   var count = 0
   for i in 1..folds.size {
     if (folds[i].edge is :left | :right) != (folds[i - 1].edge is :left | :right) { count += 1 }
@@ -12,7 +12,7 @@ fn count_turns(folds: [Fold]) -> Int {
 }
 
 fn effort(folds: [Fold]) -> (Int, Int, Int) {
-  (count_turns(folds), folds.size, folds.count(fold => fold.way != :forward))
+  (switches_plainly(folds), folds.size, folds.count(fold => fold.way != :forward))
 }
 
 test "solves every sheet, and the plain model finds no plainer way" {
