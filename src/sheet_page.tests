@@ -1,4 +1,3 @@
-import ./packet { Grid }
 import ./picture { Box, Numeral, attribute, box, elements }
 import ./samples
 
