@@ -1,8 +1,8 @@
 // Draws the host's list of hints, with an entry for each puzzle of a pack.
 import markup
 import ./drawing { Paper, Point, bold_label, content_width, faint_ink, group, label, stroke }
+import ./fold_words
 import ./heading { usual_title }
-import ./key_page
 import ./packet { Fold }
 import ./party { Entry }
 
@@ -27,7 +27,7 @@ fn hinted_folds(key: [Fold]) -> [Fold] {
 
 fn hints(key: [Fold]) -> List<Text> {
   count: List<Text> = ["It takes {key.size} folds."]
-  count + hinted_folds(key).map(fold => key_page.instruction(fold))
+  count + hinted_folds(key).map(fold => fold_words.instruction(fold))
 }
 
 // As many pages as the entries need.

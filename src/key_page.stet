@@ -2,6 +2,7 @@
 import markup
 import ./drawing { Paper, Point, bold_label, content_width, faint_ink, group, label, rectangle }
 import ./fold_picture
+import ./fold_words
 import ./heading { usual_title }
 import ./lettering
 import ./packet { Fold, Packet }
@@ -79,7 +80,7 @@ fn Panel.draw(self, step: Int, sheet: Sheet, packet: Packet, fold: Fold) -> List
   frame: List<Html> = [
     rectangle(@corner, @width, @height, "none", outline: "#c9cedb"),
     bold_label(@corner.moved(46, 70), 56, "{step}"),
-    label(bottom.moved(0, -74), 33, instruction(fold)),
+    label(bottom.moved(0, -74), 33, fold_words.instruction(fold)),
     label(bottom.moved(0, -28), 27, contacts(sheet, packet, fold), faint_ink),
   ]
 
@@ -92,16 +93,6 @@ fn Panel.draw(self, step: Int, sheet: Sheet, packet: Packet, fold: Fold) -> List
   frame
     + [group("side-view", fold_picture.side_view(@corner.moved(@width - 76, 40), fold.way))]
     + fold_picture.draw(sheet, packet, fold, center, width, height)
-}
-
-pub fn instruction(fold: Fold) -> Text {
-  strip = match fold.edge.axis {
-    :across => "column"
-    :down => "row"
-  }
-
-  flap = if fold.depth == 1 { "{strip}" } else { "{fold.depth} {strip}s" }
-  "Fold the {fold.edge.name} {flap} {fold.way.name}."
 }
 
 // Names numbers that the fold presses together, so that a slip is noticed at once.

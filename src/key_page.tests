@@ -238,11 +238,6 @@ test "a letter is all that's added to a key, large and clear at its top" {
   expect area.bottom < panels_top and area.bottom - area.top >= 120
 }
 
-test "a deep fold is named by its size" {
-  expect instruction(Fold { edge: :right, depth: 2, way: :behind })
-    == "Fold the right 2 columns behind."
-}
-
 test "the side view puts a flap that's folded forward on top, and one folded behind underneath" {
   way = each(Way.all)
   view = group("side-view", fold_picture.side_view(Point { x: 100, y: 100 }, way))
