@@ -1,5 +1,5 @@
 #!/bin/sh
-# Runs the built program, $PROGRAM, on the largest grid. It runs in an empty folder.
+# Makes a lone puzzle of the largest size, and checks that its three pages are whole.
 set -eu
 
 "$PROGRAM" pages --grade hard --size 5x5 --seed 1 > names
