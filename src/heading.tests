@@ -1,16 +1,15 @@
 import ./hint_page
 import ./key_page
-import ./packet { Grid }
-import ./party
 import ./picture { attribute, split_heading, whole, words_of }
 import ./drawing { Paper }
+import ./samples { pack_of }
 import ./sheet_page
 
 fn size_of(svg: Str) -> Int { whole(attribute(split_heading(svg).0, "font-size")) }
 
 // A front, a lone key, a key with the widest letter, and a page of hints.
 fn pages(title: Str, paper: Paper) -> List<Text> {
-  pack = party.make(:easy, Grid { columns: 2, rows: 2 }, 1, 1) else panic("no pack")
+  pack = pack_of(:easy, 2, 2, 1, 1)
   made = pack.entries[0].puzzle
   [
     sheet_page.draw(made, :front, paper, title: title),

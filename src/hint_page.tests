@@ -1,11 +1,5 @@
-import ./packet { Grid }
-import ./party { Guests, Pack }
 import ./picture { box, boxes, elements, words_of }
-import ./puzzle { Grade }
-
-fn pack_of(grade: Grade, grid: Grid, seed: Int, guests: Guests) -> Pack {
-  party.make(grade, grid, seed, guests) else panic("no pack")
-}
+import ./samples { pack_of }
 
 test "the hints are the number of folds and then the first two, but never the last" {
   key = [
@@ -22,7 +16,7 @@ test "the hints are the number of folds and then the first two, but never the la
 }
 
 test "each puzzle has one entry, in order, and no page is empty" {
-  pack = pack_of(:medium, Grid { columns: 3, rows: 4 }, 1, each(1, 17, 18, 19, 20, 100))
+  pack = pack_of(:medium, 3, 4, 1, each(1, 17, 18, 19, 20, 100))
   pages = draw(pack.entries, each(Paper.all))
   for svg in pages {
     expect not picture.hint_entries(svg).is_empty()
@@ -35,7 +29,7 @@ test "each puzzle has one entry, in order, and no page is empty" {
 }
 
 test "a full page of the longest seeds and hints can be printed, and nothing on it overlaps" {
-  pack = pack_of(:medium, Grid { columns: 4, rows: 3 }, Int.min_value(), 100)
+  pack = pack_of(:medium, 4, 3, Int.min_value(), 100)
   pages = draw(pack.entries, each(Paper.all))
   expect pages.any(svg => svg.contains("Fold the right 2 columns forward."))
   for svg in pages {
@@ -48,7 +42,7 @@ test "a full page of the longest seeds and hints can be printed, and nothing on 
 }
 
 test "each hint stands under its number" {
-  pack = pack_of(:easy, Grid { columns: 3, rows: 3 }, 1, 1)
+  pack = pack_of(:easy, 3, 3, 1, 1)
   lines = elements(draw(pack.entries, :a4)[0], "text")
   for index, hint in hints(pack.entries[0].puzzle.key) {
     [number, line] = lines.filter(text => ["Hint {index + 1}", hint].has(words_of(text)))

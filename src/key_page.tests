@@ -4,7 +4,7 @@ import ./packet { Depth, Edge, Grid, Way }
 import ./paper_model { Leaf }
 import ./picture { Box, attribute, between, box, boxes, elements, paths_in, trace_path, words_of }
 import ./puzzle { Grade }
-import ./samples
+import ./samples { puzzle_of }
 import ./sheet
 import ./sheet_page
 
@@ -106,13 +106,13 @@ fn expect_key_works(made: Puzzle, printed_on: Paper = :letter) {
 
 test "the printed key solves the printed sheet, and each picture shows the paper at that step" {
   (columns, rows) = each((3, 3), (4, 3), (3, 5), (4, 4))
-  made = puzzle.make(each(Grade.all), Grid { columns, rows }, each(1..=3)) else panic("no puzzle")
+  made = puzzle_of(each(Grade.all), columns, rows, each(1..=3))
   expect_key_works(made)
 }
 
 test "the key works for the smallest and narrowest sheets" {
   (grade, columns, rows) = each((Grade.easy, 2, 2), (Grade.medium, 5, 2), (Grade.medium, 2, 5))
-  expect_key_works(puzzle.make(grade, Grid { columns, rows }, each(1..=8)) else panic("no puzzle"))
+  expect_key_works(puzzle_of(grade, columns, rows, each(1..=8)))
 }
 
 fn expect_apart(areas: [Box]) {

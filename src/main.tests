@@ -2,13 +2,14 @@
 import shlex
 import server/scenarios { CommandResult, read_file, run_command, start_command, write_file }
 import ./picture { split_heading, words_of }
+import ./samples { pack_of, puzzle_of }
 
 fn with_tool(scene: fn()) {
   scenarios.run(main, autostart: false, files: [("taken", "a file")], scene)
 }
 
 test "saves the pages of the puzzle that the options name" with scenarios {
-  made = puzzle.make(:hard, Grid { columns: 4, rows: 3 }, 5) else panic("no puzzle")
+  made = puzzle_of(:hard, 4, 3, 5)
   name = "hard-4x3-5-letter"
   with_tool(() => {
     expect run_command("party/games --grade hard --size 4x3 --seed 5 --paper letter")
@@ -157,7 +158,7 @@ test "says when there's no such puzzle, or nowhere to save it" with scenarios {
 }
 
 test "saves the two files of the pack that the options name" with scenarios {
-  pack = party.make(:hard, Grid { columns: 4, rows: 3 }, 5, 3) else panic("no pack")
+  pack = pack_of(:hard, 4, 3, 5, 3)
   name = "party/games/hard-4x3-5-letter-for-3"
   with_tool(() => {
     options = "--grade hard --size 4x3 --seed 5 --paper letter --guests 3"
@@ -410,7 +411,7 @@ test "a title heads a lone front and key, and changes neither the back nor the n
 }
 
 test "a pack's title is in both of its files, and not in what it prints" with scenarios {
-  pack = party.make(:easy, Grid { columns: 3, rows: 3 }, 1, 10) else panic("no pack")
+  pack = pack_of(:easy, 3, 3, 1, 10)
   name = "easy-3x3-1-a4-for-10"
   stdout = """
     {name}-guests.html

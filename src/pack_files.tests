@@ -1,9 +1,10 @@
 // These tests use the two files as a party would, and know of a sheet only what's printed on it.
-import ./packet { Grid, Side }
+import ./packet { Side }
 import ./paper_model
 import ./party { Guests }
 import ./picture { Numeral, between, numerals, split_heading, split_letter, words_of }
 import ./puzzle { Grade }
+import ./samples { pack_of, puzzle_of }
 
 // The pictures of a file, which are all that its body holds.
 fn pages_of(file: Str) -> List<Text> {
@@ -28,7 +29,7 @@ fn each_pack() -> Pack {
   ]
 
   (grade, columns, rows, guests) = each(choices)
-  party.make(grade, Grid { columns, rows }, 13, guests) else panic("no pack")
+  pack_of(grade, columns, rows, 13, guests)
 }
 
 test "each piece of paper has a front with its own back, and no puzzle is repeated early" {
@@ -78,19 +79,18 @@ test "a sheet's letter leads to the one key that solves it, and to hints that be
 }
 
 test "the guests' pages are those that each seed makes alone, with just a letter added" {
-  grid = Grid { columns: 3, rows: 3 }
   paper = each(Paper.all)
-  pack = party.make(:easy, grid, 1, 10) else panic("no pack")
+  pack = pack_of(:easy, 3, 3, 1, 10)
   expect pages_of(for_guests(pack, paper)).map(svg => split_letter(svg).1)
     == [1, 2, 3, 5, 7, 9, 12, 28, 1, 2].flat_map(seed => {
-      alone = puzzle.make(:easy, grid, seed) else panic("no puzzle")
+      alone = puzzle_of(:easy, 3, 3, seed)
       [sheet_page.draw(alone, :front, paper), sheet_page.draw(alone, :back, paper)]
     })
 }
 
 test "a file is set to print on its paper, a page to a side" {
   (paper, size, height) = each((Paper.a4, "a4", 296), (Paper.letter, "letter", 278))
-  pack = party.make(:easy, Grid { columns: 2, rows: 2 }, 1, 2) else panic("no pack")
+  pack = pack_of(:easy, 2, 2, 1, 2)
   for file in [for_guests(pack, paper), for_host(pack, paper)] {
     head = between(file, "<head>", "</head>")
     expect head.contains(`<meta charset="utf-8">`) and head.contains("break-before: page")

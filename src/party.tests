@@ -1,8 +1,4 @@
-import ./packet { Side }
-
-fn made(grade: Grade, columns: Side, rows: Side, seed: Int, guests: Guests) -> Pack {
-  make(grade, Grid { columns, rows }, seed, guests) else panic("no pack")
-}
+import ./samples { pack_of }
 
 test letter {
   0  => "A"
@@ -14,7 +10,8 @@ test letter {
   99 => "CV"
 }
 
-// The ticket's words, with each seed's puzzle made alone.
+// Tries the seeds in turn, making each one's puzzle alone, and keeps those whose fronts are new. It
+// stops at one for each guest, after 300 seeds, or after the largest seed.
 fn kept_plainly(grade: Grade, grid: Grid, first_seed: Int, guests: Int) -> List<Puzzle> {
   var kept = List<Puzzle>(), fronts = Set<List<Int>>(), seed = first_seed, tried = 0
   loop {
@@ -43,17 +40,17 @@ test "any seed and any number of guests keep the right puzzles" (seed: Int, gues
 
 test "the 300th seed is tried, and the 301st isn't" {
   // No hard 3x3 seed from 12 to 311 makes the sheet of seed 312.
-  expect made(:hard, 3, 3, 13, 100).entries.last()?.puzzle.seed == 312
-  expect made(:hard, 3, 3, 12, 100).entries.last()?.puzzle.seed == 275
+  expect pack_of(:hard, 3, 3, 13, 100).entries.last()?.puzzle.seed == 312
+  expect pack_of(:hard, 3, 3, 12, 100).entries.last()?.puzzle.seed == 275
 }
 
 test "puzzles are dealt in order, starting again when they run out" {
-  expect made(:easy, 3, 3, 1, 3).deal() == [0, 1, 2]
-  expect made(:easy, 3, 3, 1, 11).deal() == [0, 1, 2, 3, 4, 5, 6, 7, 0, 1, 2]
-  expect made(:easy, 3, 3, Int.max_value(), 3).deal() == [0, 0, 0]
+  expect pack_of(:easy, 3, 3, 1, 3).deal() == [0, 1, 2]
+  expect pack_of(:easy, 3, 3, 1, 11).deal() == [0, 1, 2, 3, 4, 5, 6, 7, 0, 1, 2]
+  expect pack_of(:easy, 3, 3, Int.max_value(), 3).deal() == [0, 0, 0]
 }
 
 test "the summary says how many guests get each puzzle" {
-  expect made(:easy, 3, 3, Int.max_value() - 1, 3).summary()
+  expect pack_of(:easy, 3, 3, Int.max_value() - 1, 3).summary()
     == ["A: seed 9223372036854775806, 2 sheets", "B: seed 9223372036854775807, 1 sheet"]
 }

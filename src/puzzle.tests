@@ -1,16 +1,13 @@
 import random
 import ./packet { Side }
 import ./paper_model
-
-fn made(grade: Grade, grid: Grid, seed: Int) -> Puzzle {
-  make(grade, grid, seed) else panic("no puzzle")
-}
+import ./samples { puzzle_of }
 
 test "following the key with the plain model stacks the squares in order" {
   grade = each(Grade.all)
   (columns, rows) = each((3, 3), (4, 3), (3, 4), (4, 4))
   grid = Grid { columns, rows }
-  puzzle = made(grade, grid, each(1..=2))
+  puzzle = puzzle_of(grade, columns, rows, each(1..=2))
   expect puzzle.grade == grade and puzzle.sheet.grid == grid
 
   var paper = paper_model.flat(grid)
@@ -21,7 +18,7 @@ test "following the key with the plain model stacks the squares in order" {
 
 // The key's switches, its folds and its folds behind.
 fn key_counts(grade: Grade, columns: Side, rows: Side, seed: Int) -> (Int, Int, Int) {
-  key = made(grade, Grid { columns, rows }, seed).key
+  key = puzzle_of(grade, columns, rows, seed).key
   (solver.count_switches(key), key.size, key.count(fold => fold.way == :behind))
 }
 
@@ -86,15 +83,14 @@ test "a grid can be too small for a grade" {
 }
 
 test "any seed gives the same puzzle each time" (seed: Int) {
-  grid = Grid { columns: 2, rows: 3 }
-  expect made(:medium, grid, seed) == made(:medium, grid, seed)
+  expect puzzle_of(:medium, 2, 3, seed) == puzzle_of(:medium, 2, 3, seed)
 }
 
 test "seeds give varied puzzles that are more surprising than most" {
   grid = Grid { columns: 3, rows: 4 }
   all = explore.solvable_sheets(grid).filter_map(sheet => puzzle_from(sheet, :hard, 0))
   median = all.map(puzzle => puzzle.surprise()).sorted()[all.size / 2]
-  picked = List.filled_by(20, seed => made(:hard, grid, seed))
+  picked = List.filled_by(20, seed => puzzle_of(:hard, grid.columns, grid.rows, seed))
   expect picked.all(puzzle => puzzle.surprise() >= median)
   expect Set.of(picked.map(puzzle => puzzle.sheet)).size >= 15
 }

@@ -1,10 +1,20 @@
-// Puzzles of any size for the tests, without the search for every sheet, which is slow on 5x5.
+// Puzzles and packs for the tests.
 import random
-import ./packet { Grid, Packet }
+import ./packet { Grid, Packet, Side }
+import ./party { Guests, Pack }
 import ./puzzle { Grade, Puzzle }
 import ./sheet
 
-// The puzzle whose sheet some random folds solve, whatever its grade.
+pub fn puzzle_of(grade: Grade, columns: Side, rows: Side, seed: Int) -> Puzzle {
+  puzzle.make(grade, Grid { columns, rows }, seed) else panic("no puzzle")
+}
+
+pub fn pack_of(grade: Grade, columns: Side, rows: Side, seed: Int, guests: Guests) -> Pack {
+  party.make(grade, Grid { columns, rows }, seed, guests) else panic("no pack")
+}
+
+// The puzzle whose sheet some random folds solve, whatever its grade. This skips the search for
+// every sheet, which is slow on 5x5.
 pub fn folded_at_random(grid: Grid, seed: Int) -> Puzzle {
   var packet = Packet.flat(grid), rng = random.new(seed)
   while rng.choice(packet.possible_folds()) is some(fold) { packet = packet.folded(fold) }

@@ -1,5 +1,5 @@
 import ./picture { Box, Numeral, attribute, box, elements }
-import ./samples
+import ./samples { puzzle_of }
 
 // Where things are drawn depends only on the size and the paper, so these tests try them all.
 fn each_size() -> puzzle.Puzzle {
@@ -88,7 +88,7 @@ test "all of a sheet can be printed, and its words keep off its grid" {
 }
 
 test "a page is the paper's real size, with x = 0 down its middle" {
-  made = puzzle.make(:easy, Grid { columns: 2, rows: 2 }, 1) else panic("no puzzle")
+  made = puzzle_of(:easy, 2, 2, 1)
   face = each(Face.all)
   expect draw(made, face, :a4).contains(`width="210mm" height="297mm" viewBox="-1050 0 2100 2970"`)
   expect draw(made, face, :letter)
