@@ -8,20 +8,50 @@ fn with_tool(scene: fn()) {
   scenarios.run(main, autostart: false, files: [("taken", "a file")], scene)
 }
 
+// A lone puzzle or a pack: the option that asks for it, and how its files' names end.
+data Job { option: Text, endings: List<Text> }
+
+const lone = Job { option: "", endings: ["front.svg", "back.svg", "key.svg"] }
+
+fn pack_for(guests: Int) -> Job {
+  Job {
+    option: "--guests {guests}",
+    endings: ["for-{guests}-guests.html", "for-{guests}-host.html"],
+  }
+}
+
+fn Job.names(self, stem: Str) -> List<Text> { @endings.map(ending => "{stem}-{ending}") }
+
+// A good run prints its files' names, and then a pack's line for each letter.
+fn Job.success(self, stem: Str, summary: [Str] = []) -> CommandResult {
+  lines = @names(stem) + summary.map(line => "{line}")
+  CommandResult { stdout: lines.join("\n") + "\n" }
+}
+
+// How the names begin for seed 1 and no other option.
+const usual_stem: Str = "medium-3x4-1-a4"
+
+fn expect_same_files(names: [Text], folder: Str, other_folder: Str) {
+  for name in names {
+    expect read_file("{folder}/{name}") is not none
+    expect read_file("{folder}/{name}") == read_file("{other_folder}/{name}")
+  }
+}
+
 test "saves the pages of the puzzle that the options name" with scenarios {
   made = puzzle_of(:hard, 4, 3, 5)
-  name = "hard-4x3-5-letter"
+  stem = "hard-4x3-5-letter"
   with_tool(() => {
     expect run_command("party/games --grade hard --size 4x3 --seed 5 --paper letter")
-      == CommandResult { stdout: "{name}-front.svg\n{name}-back.svg\n{name}-key.svg\n" }
-    expect read_file("party/games/{name}-front.svg") == sheet_page.draw(made, :front, :letter)
-    expect read_file("party/games/{name}-back.svg") == sheet_page.draw(made, :back, :letter)
-    expect read_file("party/games/{name}-key.svg") == key_page.draw(made, :letter)
+      == lone.success(stem)
+    expect read_file("party/games/{stem}-front.svg") == sheet_page.draw(made, :front, :letter)
+    expect read_file("party/games/{stem}-back.svg") == sheet_page.draw(made, :back, :letter)
+    expect read_file("party/games/{stem}-key.svg") == key_page.draw(made, :letter)
   })
 }
 
 test "the saved key says to fold behind only as often as it has to" with scenarios {
-  (options, name, behind) = each(
+  (options, stem, behind) = each(
     ("--grade hard --size 4x4 --seed 1", "hard-4x4-1-a4", 1),
     ("--grade medium --size 3x4 --seed 1", "medium-3x4-1-a4", 1),
     ("--grade easy --size 2x2 --seed 4", "easy-2x2-4-a4", 0),
@@ -30,9 +60,8 @@ test "the saved key says to fold behind only as often as it has to" with scenari
   )
 
   with_tool(() => {
-    expect run_command("party {options}")
-      == CommandResult { stdout: "{name}-front.svg\n{name}-back.svg\n{name}-key.svg\n" }
-    key = read_file("party/{name}-key.svg") else panic("no key")
+    expect run_command("party {options}") == lone.success(stem)
+    key = read_file("party/{stem}-key.svg") else panic("no key")
     expect key.count(" behind.<") == behind
   })
 }
@@ -45,21 +74,24 @@ test "each grade has its usual size" with scenarios {
 }
 
 test "a negative seed keeps its sign in the names" with scenarios {
-  name = "hard-4x4--5-a4"
+  stem = "hard-4x4--5-a4"
   with_tool(() => {
-    expect run_command("party/games --grade hard --seed -5")
-      == CommandResult { stdout: "{name}-front.svg\n{name}-back.svg\n{name}-key.svg\n" }
+    expect run_command("party/games --grade hard --seed -5") == lone.success(stem)
   })
 }
 
-test "a seed that the command chose makes the same puzzle again" with scenarios {
+test "a seed that the command chose makes the same puzzle or pack again" with scenarios {
+  job = each(lone, pack_for(3))
   with_tool(() => {
-    first = run_command("first")
-    name = first.stdout.lines()[0]
-    ["medium", "3x4", seed, "a4", "front.svg"] = name.split('-').list() else panic("got {name}")
-    expect run_command("second --seed {seed}") == first
-    expect read_file("first/{name}") is not none
-    expect read_file("second/{name}") == read_file("first/{name}")
+    first = run_command("first {job.option}")
+    lines = first.stdout.lines()
+    seed = lines[0].split('-').list()[2]
+    stem = "medium-3x4-{seed}-a4"
+    expect first.stdout.starts_with(job.success(stem).stdout)
+    if job != lone { expect lines[2] == "A: seed {seed}, 1 sheet" }
+
+    expect run_command("second {job.option} --seed {seed}") == first
+    expect_same_files(job.names(stem), "first", "second")
   })
 }
 
@@ -87,15 +119,16 @@ test "a run replaces only the pages of the same puzzle on the same paper" with s
   })
 }
 
-test "all three pages are saved even if nobody reads their names" with scenarios {
+test "every file is saved even if nobody reads the names" with scenarios {
+  job = each(lone, pack_for(2))
   with_tool(() => {
-    command = start_command("party --seed 1")
+    command = start_command("party --seed 1 {job.option}")
     command.close_output()
     expect command.wait_for_exit(10s) == 141
 
-    names = run_command("read --seed 1").stdout.lines()
-    expect names.size == 3
-    for name in names { expect read_file("party/{name}") == read_file("read/{name}") }
+    printed = run_command("read --seed 1 {job.option}").stdout.lines()
+    expect printed.count(line => not line.contains(": seed ")) == job.endings.size
+    expect_same_files(job.names(usual_stem), "party", "read")
   })
 }
 
@@ -107,24 +140,18 @@ test "a full disk ends the run with 1, and no page is said to be saved" with sce
   })
 }
 
-test "a run that can't save its key names no page" with scenarios {
-  key = "party/medium-3x4-1-a4-key.svg"
+test "a run that can't save a file prints nothing, and the files before it stay" with scenarios {
+  job = each(lone, pack_for(2))
+  names = job.names(usual_stem)
+  blocked = each(0..names.size)
+  file = "party/{names[blocked]}"
   with_tool(() => {
-    write_file("{key}/notes", "a folder has the key's name")
-    expect run_command("party --seed 1")
-      == CommandResult { exit_code: 1, stderr: "fold-pages: \"{key}\": it's a folder\n" }
-  })
-}
+    write_file("{file}/notes", "a folder has the file's name")
+    expect run_command("party --seed 1 {job.option}")
+      == CommandResult { exit_code: 1, stderr: "fold-pages: \"{file}\": it's a folder\n" }
 
-test "the files that were saved before a failure stay" with scenarios {
-  (options, ending, count) = each(("", "key.svg", 2), ("--guests 2", "for-2-host.html", 1))
-  with_tool(() => {
-    write_file("party/medium-3x4-1-a4-{ending}/notes", "a folder has the last file's name")
-    expect run_command("party --seed 1 {options}").exit_code == 1
-    for name in run_command("whole --seed 1 {options}").stdout.lines()[..count] {
-      expect read_file("party/{name}") is not none
-      expect read_file("party/{name}") == read_file("whole/{name}")
-    }
+    expect run_command("whole --seed 1 {job.option}").exit_code == 0
+    expect_same_files(names[..blocked], "party", "whole")
   })
 }
 
@@ -145,13 +172,8 @@ test "refuses a size that isn't a small grid" with scenarios {
   })
 }
 
-test "says when there's no such puzzle, or nowhere to save it" with scenarios {
+test "says when there's nowhere to save" with scenarios {
   with_tool(() => {
-    expect run_command("out --grade hard --size 2x4") == CommandResult {
-      exit_code: 2,
-      stderr: "fold-pages: no 2x4 sheet is hard; try 3x3 or larger\n",
-    }
-
     expect run_command("taken --grade easy")
       == CommandResult { exit_code: 1, stderr: "fold-pages: \"taken\": it isn't a folder\n" }
   })
@@ -159,30 +181,30 @@ test "says when there's no such puzzle, or nowhere to save it" with scenarios {
 
 test "saves the two files of the pack that the options name" with scenarios {
   pack = pack_of(:hard, 4, 3, 5, 3)
-  name = "party/games/hard-4x3-5-letter-for-3"
+  stem = "party/games/hard-4x3-5-letter-for-3"
   with_tool(() => {
     options = "--grade hard --size 4x3 --seed 5 --paper letter --guests 3"
     expect run_command("party/games {options}").exit_code == 0
-    expect read_file("{name}-guests.html") == pack_files.for_guests(pack, :letter)
-    expect read_file("{name}-host.html") == pack_files.for_host(pack, :letter)
+    expect read_file("{stem}-guests.html") == pack_files.for_guests(pack, :letter)
+    expect read_file("{stem}-host.html") == pack_files.for_host(pack, :letter)
   })
 }
 
-fn expect_pack(options: Str, name: Str, lines: [Str]) {
-  stdout = "{name}-guests.html\n{name}-host.html\n{lines.join("\n")}\n"
+fn expect_pack(guests: Int, options: Str, stem: Str, summary: [Str]) {
+  job = pack_for(guests)
   with_tool(() => {
-    expect run_command("party {options}") == CommandResult { stdout }
+    expect run_command("party {job.option} {options}") == job.success(stem, summary)
   })
 }
 
 test "a pack prints its names, and then each letter's seed and number of sheets" with scenarios {
-  lines: List<Str> = ["A: seed 1, 1 sheet", "B: seed 2, 1 sheet", "C: seed 3, 1 sheet"]
-
-  expect_pack("--guests 3 --seed 1", "medium-3x4-1-a4-for-3", lines)
+  expect_pack(3, "--seed 1", usual_stem, [
+    "A: seed 1, 1 sheet", "B: seed 2, 1 sheet", "C: seed 3, 1 sheet",
+  ])
 }
 
 test "the eight easy puzzles are dealt again when they run out" with scenarios {
-  lines: List<Str> = [
+  expect_pack(20, "--grade easy --seed 1", "easy-3x3-1-a4", [
     "A: seed 1, 3 sheets",
     "B: seed 2, 3 sheets",
     "C: seed 3, 3 sheets",
@@ -191,28 +213,20 @@ test "the eight easy puzzles are dealt again when they run out" with scenarios {
     "F: seed 9, 2 sheets",
     "G: seed 12, 2 sheets",
     "H: seed 28, 2 sheets",
-  ]
-
-  expect_pack("--guests 20 --grade easy --seed 1", "easy-3x3-1-a4-for-20", lines)
+  ])
 }
 
 test "a pack's seeds go up through zero" with scenarios {
-  lines: List<Str> = [
+  expect_pack(4, "--grade easy --size 2x2 --seed -2 --paper letter", "easy-2x2--2-letter", [
     "A: seed -2, 1 sheet",
     "B: seed -1, 1 sheet",
     "C: seed 1, 1 sheet",
     "D: seed 3, 1 sheet",
-  ]
-
-  expect_pack(
-    "--guests 4 --grade easy --size 2x2 --seed -2 --paper letter",
-    "easy-2x2--2-letter-for-4",
-    lines,
-  )
+  ])
 }
 
 test "a pack stops after 300 seeds, and its letters go on past Z" with scenarios {
-  lines: List<Str> = [
+  expect_pack(100, "--grade hard --size 3x3 --seed 13", "hard-3x3-13-a4", [
     "A: seed 13, 2 sheets",
     "B: seed 14, 2 sheets",
     "C: seed 15, 2 sheets",
@@ -266,46 +280,20 @@ test "a pack stops after 300 seeds, and its letters go on past Z" with scenarios
     "AY: seed 275, 1 sheet",
     "AZ: seed 303, 1 sheet",
     "BA: seed 312, 1 sheet",
-  ]
-
-  expect_pack("--guests 100 --grade hard --size 3x3 --seed 13", "hard-3x3-13-a4-for-100", lines)
+  ])
 }
 
 test "a pack stops after the largest seed" with scenarios {
-  lines: List<Str> = [
+  expect_pack(3, "--grade hard --seed 9223372036854775806", "hard-4x4-9223372036854775806-a4", [
     "A: seed 9223372036854775806, 2 sheets",
     "B: seed 9223372036854775807, 1 sheet",
-  ]
-
-  expect_pack(
-    "--guests 3 --grade hard --seed 9223372036854775806",
-    "hard-4x4-9223372036854775806-a4-for-3",
-    lines,
-  )
+  ])
 }
 
 test "a pack can be for one guest" with scenarios {
-  lines: List<Str> = ["A: seed 7, 1 sheet"]
-
-  expect_pack(
-    "--guests 1 --grade hard --size 4x5 --seed 7 --paper letter",
-    "hard-4x5-7-letter-for-1",
-    lines,
-  )
-}
-
-test "a seed that the command chose makes the same pack again" with scenarios {
-  with_tool(() => {
-    first = run_command("first --guests 3")
-    names = first.stdout.lines()[..2]
-    seed = names[0].split('-').list()[2]
-    expect first.stdout.lines()[2] == "A: seed {seed}, 1 sheet"
-    expect run_command("second --guests 3 --seed {seed}") == first
-    for name in names {
-      expect read_file("first/{name}") is not none
-      expect read_file("second/{name}") == read_file("first/{name}")
-    }
-  })
+  expect_pack(1, "--grade hard --size 4x5 --seed 7 --paper letter", "hard-4x5-7-letter", [
+    "A: seed 7, 1 sheet",
+  ])
 }
 
 test "a pack replaces only its own two files" with scenarios {
@@ -334,28 +322,6 @@ test "a pack replaces only its own two files" with scenarios {
   })
 }
 
-test "both files of a pack are saved even if nobody reads their names" with scenarios {
-  with_tool(() => {
-    command = start_command("party --seed 1 --guests 2")
-    command.close_output()
-    expect command.wait_for_exit(10s) == 141
-
-    for name in run_command("read --seed 1 --guests 2").stdout.lines()[..2] {
-      expect read_file("party/{name}") is not none
-      expect read_file("party/{name}") == read_file("read/{name}")
-    }
-  })
-}
-
-test "a pack that can't save either of its files prints nothing" with scenarios {
-  file = "party/medium-3x4-1-a4-for-2-{each("guests", "host")}.html"
-  with_tool(() => {
-    write_file("{file}/notes", "a folder has the file's name")
-    expect run_command("party --seed 1 --guests 2")
-      == CommandResult { exit_code: 1, stderr: "fold-pages: \"{file}\": it's a folder\n" }
-  })
-}
-
 test "refuses a number of guests that isn't from 1 to 100" with scenarios {
   guests = each("0", "101", "-1", "2.5", "many", "99999999999999999999")
   with_tool(() => {
@@ -364,10 +330,11 @@ test "refuses a number of guests that isn't from 1 to 100" with scenarios {
   })
 }
 
-test "refuses a pack of a size that has no sheet of its grade" with scenarios {
+test "refuses a size that has no sheet of the grade" with scenarios {
+  job = each(lone, pack_for(5))
   (options, size, grade) = each(("--grade hard", "2x4", "hard"), ("--seed 1", "2x2", "medium"))
   with_tool(() => {
-    expect run_command("out {options} --size {size} --guests 5") == CommandResult {
+    expect run_command("out {options} --size {size} {job.option}") == CommandResult {
       exit_code: 2,
       stderr: "fold-pages: no {size} sheet is {grade}; try 3x3 or larger\n",
     }
@@ -380,13 +347,13 @@ fn heading_of(path: Str) -> Text {
 
 test "a title heads a lone front and key, and changes neither the back nor the names"
     with scenarios {
-  (options, name, title, written) = each(
-    ("--seed 1", "medium-3x4-1-a4", "Sam is 40", "Sam is 40"),
-    ("--seed 1", "medium-3x4-1-a4", "X", "X"),
-    ("--seed 1", "medium-3x4-1-a4", "--Sam--", "--Sam--"),
-    ("--seed 1", "medium-3x4-1-a4", "--guests", "--guests"),
-    ("--seed 1", "medium-3x4-1-a4", "🎉".repeat(60), "🎉".repeat(60)),
-    ("--seed 1", "medium-3x4-1-a4", "</text><script>&lt;", "&lt;/text&gt;&lt;script&gt;&amp;lt;"),
+  (options, stem, title, written) = each(
+    ("--seed 1", usual_stem, "Sam is 40", "Sam is 40"),
+    ("--seed 1", usual_stem, "X", "X"),
+    ("--seed 1", usual_stem, "--Sam--", "--Sam--"),
+    ("--seed 1", usual_stem, "--guests", "--guests"),
+    ("--seed 1", usual_stem, "🎉".repeat(60), "🎉".repeat(60)),
+    ("--seed 1", usual_stem, "</text><script>&lt;", "&lt;/text&gt;&lt;script&gt;&amp;lt;"),
     (
       "--grade hard --size 4x5 --seed 7 --paper letter",
       "hard-4x5-7-letter",
@@ -396,26 +363,26 @@ test "a title heads a lone front and key, and changes neither the back nor the n
   )
 
   with_tool(() => {
-    printed = CommandResult { stdout: "{name}-front.svg\n{name}-back.svg\n{name}-key.svg\n" }
+    printed = lone.success(stem)
     expect run_command("party {options} {shlex.join(["--title", title])}") == printed
-    expect heading_of("party/{name}-front.svg") == written
-    expect heading_of("party/{name}-key.svg") == "{written}: the key"
+    expect heading_of("party/{stem}-front.svg") == written
+    expect heading_of("party/{stem}-key.svg") == "{written}: the key"
 
     expect run_command("plain {options}") == printed
-    expect read_file("party/{name}-back.svg") == read_file("plain/{name}-back.svg")
+    expect read_file("party/{stem}-back.svg") == read_file("plain/{stem}-back.svg")
     for page in ["front", "key"] {
-      expect read_file("party/{name}-{page}.svg").map(svg => split_heading(svg).1)
-        == read_file("plain/{name}-{page}.svg").map(svg => split_heading(svg).1)
+      expect read_file("party/{stem}-{page}.svg").map(svg => split_heading(svg).1)
+        == read_file("plain/{stem}-{page}.svg").map(svg => split_heading(svg).1)
     }
   })
 }
 
 test "a pack's title is in both of its files, and not in what it prints" with scenarios {
   pack = pack_of(:easy, 3, 3, 1, 10)
-  name = "easy-3x3-1-a4-for-10"
+  stem = "easy-3x3-1-a4-for-10"
   stdout = """
-    {name}-guests.html
-    {name}-host.html
+    {stem}-guests.html
+    {stem}-host.html
     A: seed 1, 2 sheets
     B: seed 2, 2 sheets
     C: seed 3, 1 sheet
@@ -430,20 +397,16 @@ test "a pack's title is in both of its files, and not in what it prints" with sc
   with_tool(() => {
     expect run_command("party --guests 10 --grade easy --seed 1 --title 'Tom & Jo <3'")
       == CommandResult { stdout }
-    expect read_file("party/{name}-guests.html") == pack_files.for_guests(pack, :a4, "Tom & Jo <3")
-    expect read_file("party/{name}-host.html") == pack_files.for_host(pack, :a4, "Tom & Jo <3")
+    expect read_file("party/{stem}-guests.html") == pack_files.for_guests(pack, :a4, "Tom & Jo <3")
+    expect read_file("party/{stem}-host.html") == pack_files.for_host(pack, :a4, "Tom & Jo <3")
   })
 }
 
 test "a pack takes a title of the greatest length" with scenarios {
   title = "Happy fortieth birthday, Sam, from all of us at number nine!"
-  lines: List<Str> = ["A: seed 1, 1 sheet", "B: seed 2, 1 sheet"]
-
-  expect_pack(
-    "--guests 2 --seed 1 --paper letter --title '{title}'",
-    "medium-3x4-1-letter-for-2",
-    lines,
-  )
+  expect_pack(2, "--seed 1 --paper letter --title '{title}'", "medium-3x4-1-letter", [
+    "A: seed 1, 1 sheet", "B: seed 2, 1 sheet",
+  ])
 }
 
 test "a title in any script, or with invisible marks among its words, is saved as it was typed"
@@ -456,16 +419,11 @@ test "a title in any script, or with invisible marks among its words, is saved a
     "{flag} Burns Night {flag}",
   )
 
-  name = "medium-3x4-1-a4"
-  (options, stdout) = each(
-    ("", "{name}-front.svg\n{name}-back.svg\n{name}-key.svg\n"),
-    ("--guests 1", "{name}-for-1-guests.html\n{name}-for-1-host.html\nA: seed 1, 1 sheet\n"),
-  )
-
+  (job, summary): (Job, List<Str>) = each((lone, []), (pack_for(1), ["A: seed 1, 1 sheet"]))
   with_tool(() => {
-    expect run_command("party --seed 1 {options} {shlex.join(["--title", title])}")
-      == CommandResult { stdout }
-    expect heading_of("party/{stdout.lines()[0]}") == title.replace("'", "&#39;")
+    expect run_command("party --seed 1 {job.option} {shlex.join(["--title", title])}")
+      == job.success(usual_stem, summary)
+    expect heading_of("party/{job.names(usual_stem)[0]}") == title.replace("'", "&#39;")
   })
 }
 
@@ -501,10 +459,10 @@ test "refuses a title that's blank, too long or can't be shown, and writes nothi
     "\u{2067}Sam\u{2069} is 40",
   )
 
-  (options, first_file) = each(("", "front.svg"), ("--guests 3", "for-3-guests.html"))
+  job = each(lone, pack_for(3))
   with_tool(() => {
-    result = run_command("party --seed 1 {options} {shlex.join(["--title", title])}")
+    result = run_command("party --seed 1 {job.option} {shlex.join(["--title", title])}")
     expect result.exit_code == 2 and result.stdout == "" and result.stderr.contains("--title")
-    expect read_file("party/medium-3x4-1-a4-{first_file}") is none
+    expect read_file("party/{job.names(usual_stem)[0]}") is none
   })
 }
