@@ -38,6 +38,8 @@ fn expect_same_files(names: [Text], folder: Str, other_folder: Str) {
   }
 }
 
+// ---- A lone puzzle ----
+
 test "saves the pages of the puzzle that the options name" with scenarios {
   made = puzzle_of(:hard, 4, 3, 5)
   stem = "hard-4x3-5-letter"
@@ -80,104 +82,7 @@ test "a negative seed keeps its sign in the names" with scenarios {
   })
 }
 
-test "a seed that the command chose makes the same puzzle or pack again" with scenarios {
-  job = each(lone, pack_for(3))
-  with_tool(() => {
-    first = run_command("first {job.option}")
-    lines = first.stdout.lines()
-    seed = lines[0].split('-').list()[2]
-    stem = "medium-3x4-{seed}-a4"
-    expect first.stdout.starts_with(job.success(stem).stdout)
-    if job != lone { expect lines[2] == "A: seed {seed}, 1 sheet" }
-
-    expect run_command("second {job.option} --seed {seed}") == first
-    expect_same_files(job.names(stem), "first", "second")
-  })
-}
-
-test "a run replaces only the pages of the same puzzle on the same paper" with scenarios {
-  runs = [
-    "--grade easy --size 2x3 --seed 1",
-    "--grade medium --size 2x3 --seed 1",
-    "--grade easy --size 3x2 --seed 1",
-    "--grade easy --size 2x3 --seed -1",
-    "--grade easy --size 2x3 --seed 1 --paper letter",
-  ]
-
-  with_tool(() => {
-    var saved = Map<Text, Text>()
-    for options in runs {
-      for name in run_command("party {options}").stdout.lines() {
-        saved[name] = read_file("party/{name}") else panic("no {name}")
-      }
-    }
-
-    expect saved.size == 3 * runs.size
-    write_file("party/easy-2x3-1-a4-key.svg", "spoiled")
-    expect run_command("party {runs[0]}").exit_code == 0
-    for name, page in saved { expect read_file("party/{name}") == page }
-  })
-}
-
-test "every file is saved even if nobody reads the names" with scenarios {
-  job = each(lone, pack_for(2))
-  with_tool(() => {
-    command = start_command("party --seed 1 {job.option}")
-    command.close_output()
-    expect command.wait_for_exit(10s) == 141
-
-    printed = run_command("read --seed 1 {job.option}").stdout.lines()
-    expect printed.count(line => not line.contains(": seed ")) == job.endings.size
-    expect_same_files(job.names(usual_stem), "party", "read")
-  })
-}
-
-test "a full disk ends the run with 1, and no page is said to be saved" with scenarios {
-  with_tool(() => {
-    scenarios.set_disk_fault(:full)
-    result = run_command("party --grade easy")
-    expect result.exit_code == 1 and result.stdout == ""
-  })
-}
-
-test "a run that can't save a file prints nothing, and the files before it stay" with scenarios {
-  job = each(lone, pack_for(2))
-  names = job.names(usual_stem)
-  blocked = each(0..names.size)
-  file = "party/{names[blocked]}"
-  with_tool(() => {
-    write_file("{file}/notes", "a folder has the file's name")
-    expect run_command("party --seed 1 {job.option}")
-      == CommandResult { exit_code: 1, stderr: "fold-pages: \"{file}\": it's a folder\n" }
-
-    expect run_command("whole --seed 1 {job.option}").exit_code == 0
-    expect_same_files(names[..blocked], "party", "whole")
-  })
-}
-
-test "refuses an unknown grade, paper or option, and a seed that isn't a number" with scenarios {
-  option = each("--grade fiendish", "--paper a3", "--colour red", "--seed one")
-  with_tool(() => {
-    result = run_command("out {option}")
-    expect result.exit_code == 2 and result.stdout == ""
-  })
-}
-
-test "refuses a size that isn't a small grid" with scenarios {
-  size = each("1x4", "6x2", "3", "3x", "3x4x5", "99999999999999999999x2")
-  with_tool(() => {
-    result = run_command("out --size {size}")
-    expect result.exit_code == 2 and result.stdout == ""
-    expect result.stderr.contains("--size") and result.stderr.contains("each from 2 to 5")
-  })
-}
-
-test "says when there's nowhere to save" with scenarios {
-  with_tool(() => {
-    expect run_command("taken --grade easy")
-      == CommandResult { exit_code: 1, stderr: "fold-pages: \"taken\": it isn't a folder\n" }
-  })
-}
+// ---- A pack ----
 
 test "saves the two files of the pack that the options name" with scenarios {
   pack = pack_of(:hard, 4, 3, 5, 3)
@@ -203,6 +108,12 @@ test "a pack prints its names, and then each letter's seed and number of sheets"
   ])
 }
 
+test "a pack can be for one guest" with scenarios {
+  expect_pack(1, "--grade hard --size 4x5 --seed 7 --paper letter", "hard-4x5-7-letter", [
+    "A: seed 7, 1 sheet",
+  ])
+}
+
 test "the eight easy puzzles are dealt again when they run out" with scenarios {
   expect_pack(20, "--grade easy --seed 1", "easy-3x3-1-a4", [
     "A: seed 1, 3 sheets",
@@ -222,6 +133,13 @@ test "a pack's seeds go up through zero" with scenarios {
     "B: seed -1, 1 sheet",
     "C: seed 1, 1 sheet",
     "D: seed 3, 1 sheet",
+  ])
+}
+
+test "a pack stops after the largest seed" with scenarios {
+  expect_pack(3, "--grade hard --seed 9223372036854775806", "hard-4x4-9223372036854775806-a4", [
+    "A: seed 9223372036854775806, 2 sheets",
+    "B: seed 9223372036854775807, 1 sheet",
   ])
 }
 
@@ -283,63 +201,7 @@ test "a pack stops after 300 seeds, and its letters go on past Z" with scenarios
   ])
 }
 
-test "a pack stops after the largest seed" with scenarios {
-  expect_pack(3, "--grade hard --seed 9223372036854775806", "hard-4x4-9223372036854775806-a4", [
-    "A: seed 9223372036854775806, 2 sheets",
-    "B: seed 9223372036854775807, 1 sheet",
-  ])
-}
-
-test "a pack can be for one guest" with scenarios {
-  expect_pack(1, "--grade hard --size 4x5 --seed 7 --paper letter", "hard-4x5-7-letter", [
-    "A: seed 7, 1 sheet",
-  ])
-}
-
-test "a pack replaces only its own two files" with scenarios {
-  runs = [
-    "--grade easy --size 2x3 --seed 1 --guests 9",
-    "--grade easy --size 2x3 --seed 1 --guests 10",
-    "--grade medium --size 2x3 --seed 1 --guests 9",
-    "--grade easy --size 3x2 --seed 1 --guests 9",
-    "--grade easy --size 2x3 --seed -1 --guests 9",
-    "--grade easy --size 2x3 --seed 1 --guests 9 --paper letter",
-    "--grade easy --size 2x3 --seed 1",
-  ]
-
-  with_tool(() => {
-    var names = Set<Text>()
-    for options in runs {
-      for line in run_command("party {options}").stdout.lines() {
-        if not line.contains(": seed ") { expect names.add(line) }
-      }
-    }
-
-    for name in names { write_file("party/{name}", "spoiled") }
-    expect run_command("party {runs[0]}").exit_code == 0
-    expect names.keys().filter(name => read_file("party/{name}") != "spoiled")
-      == ["easy-2x3-1-a4-for-9-guests.html", "easy-2x3-1-a4-for-9-host.html"]
-  })
-}
-
-test "refuses a number of guests that isn't from 1 to 100" with scenarios {
-  guests = each("0", "101", "-1", "2.5", "many", "99999999999999999999")
-  with_tool(() => {
-    result = run_command("party --guests {guests} --seed 1")
-    expect result.exit_code == 2 and result.stdout == "" and result.stderr.contains("guests")
-  })
-}
-
-test "refuses a size that has no sheet of the grade" with scenarios {
-  job = each(lone, pack_for(5))
-  (options, size, grade) = each(("--grade hard", "2x4", "hard"), ("--seed 1", "2x2", "medium"))
-  with_tool(() => {
-    expect run_command("out {options} --size {size} {job.option}") == CommandResult {
-      exit_code: 2,
-      stderr: "fold-pages: no {size} sheet is {grade}; try 3x3 or larger\n",
-    }
-  })
-}
+// ---- A title ----
 
 fn heading_of(path: Str) -> Text {
   words_of(split_heading(read_file(path) else panic("no {path}")).0)
@@ -379,26 +241,24 @@ test "a title heads a lone front and key, and changes neither the back nor the n
 
 test "a pack's title is in both of its files, and not in what it prints" with scenarios {
   pack = pack_of(:easy, 3, 3, 1, 10)
-  stem = "easy-3x3-1-a4-for-10"
-  stdout = """
-    {stem}-guests.html
-    {stem}-host.html
-    A: seed 1, 2 sheets
-    B: seed 2, 2 sheets
-    C: seed 3, 1 sheet
-    D: seed 5, 1 sheet
-    E: seed 7, 1 sheet
-    F: seed 9, 1 sheet
-    G: seed 12, 1 sheet
-    H: seed 28, 1 sheet
-
-    """
+  stem = "easy-3x3-1-a4"
+  printed = pack_for(10).success(stem, [
+    "A: seed 1, 2 sheets",
+    "B: seed 2, 2 sheets",
+    "C: seed 3, 1 sheet",
+    "D: seed 5, 1 sheet",
+    "E: seed 7, 1 sheet",
+    "F: seed 9, 1 sheet",
+    "G: seed 12, 1 sheet",
+    "H: seed 28, 1 sheet",
+  ])
 
   with_tool(() => {
-    expect run_command("party --guests 10 --grade easy --seed 1 --title 'Tom & Jo <3'")
-      == CommandResult { stdout }
-    expect read_file("party/{stem}-guests.html") == pack_files.for_guests(pack, :a4, "Tom & Jo <3")
-    expect read_file("party/{stem}-host.html") == pack_files.for_host(pack, :a4, "Tom & Jo <3")
+    expect run_command("party --guests 10 --grade easy --seed 1 --title 'Tom & Jo <3'") == printed
+    expect read_file("party/{stem}-for-10-guests.html")
+      == pack_files.for_guests(pack, :a4, "Tom & Jo <3")
+    expect read_file("party/{stem}-for-10-host.html")
+      == pack_files.for_host(pack, :a4, "Tom & Jo <3")
   })
 }
 
@@ -427,12 +287,117 @@ test "a title in any script, or with invisible marks among its words, is saved a
   })
 }
 
+// ---- Running again ----
+
+test "a seed that the command chose makes the same puzzle or pack again" with scenarios {
+  job = each(lone, pack_for(3))
+  with_tool(() => {
+    first = run_command("first {job.option}")
+    lines = first.stdout.lines()
+    seed = lines[0].split('-').list()[2]
+    stem = "medium-3x4-{seed}-a4"
+    expect first.stdout.starts_with(job.success(stem).stdout)
+    if job != lone { expect lines[2] == "A: seed {seed}, 1 sheet" }
+
+    expect run_command("second {job.option} --seed {seed}") == first
+    expect_same_files(job.names(stem), "first", "second")
+  })
+}
+
+test "a run replaces only the pages of the same puzzle on the same paper" with scenarios {
+  runs = [
+    "--grade easy --size 2x3 --seed 1",
+    "--grade medium --size 2x3 --seed 1",
+    "--grade easy --size 3x2 --seed 1",
+    "--grade easy --size 2x3 --seed -1",
+    "--grade easy --size 2x3 --seed 1 --paper letter",
+  ]
+
+  with_tool(() => {
+    var saved = Map<Text, Text>()
+    for options in runs {
+      for name in run_command("party {options}").stdout.lines() {
+        saved[name] = read_file("party/{name}") else panic("no {name}")
+      }
+    }
+
+    expect saved.size == 3 * runs.size
+    write_file("party/easy-2x3-1-a4-key.svg", "spoiled")
+    expect run_command("party {runs[0]}").exit_code == 0
+    for name, page in saved { expect read_file("party/{name}") == page }
+  })
+}
+
+test "a pack replaces only its own two files" with scenarios {
+  runs = [
+    "--grade easy --size 2x3 --seed 1 --guests 9",
+    "--grade easy --size 2x3 --seed 1 --guests 10",
+    "--grade medium --size 2x3 --seed 1 --guests 9",
+    "--grade easy --size 3x2 --seed 1 --guests 9",
+    "--grade easy --size 2x3 --seed -1 --guests 9",
+    "--grade easy --size 2x3 --seed 1 --guests 9 --paper letter",
+    "--grade easy --size 2x3 --seed 1",
+  ]
+
+  with_tool(() => {
+    var names = Set<Text>()
+    for options in runs {
+      for line in run_command("party {options}").stdout.lines() {
+        if not line.contains(": seed ") { expect names.add(line) }
+      }
+    }
+
+    for name in names { write_file("party/{name}", "spoiled") }
+    expect run_command("party {runs[0]}").exit_code == 0
+    expect names.keys().filter(name => read_file("party/{name}") != "spoiled")
+      == ["easy-2x3-1-a4-for-9-guests.html", "easy-2x3-1-a4-for-9-host.html"]
+  })
+}
+
 test "a run replaces the same puzzle's or pack's files, whatever title they had" with scenarios {
   options = each("--seed 1", "--seed 1 --guests 2")
   with_tool(() => {
     first = run_command("party {options} --title Sam")
     expect run_command("party {options} --title Jo") == first
     expect heading_of("party/{first.stdout.lines()[0]}") == "Jo"
+  })
+}
+
+// ---- Refusals ----
+
+test "refuses an unknown grade, paper or option, and a seed that isn't a number" with scenarios {
+  option = each("--grade fiendish", "--paper a3", "--colour red", "--seed one")
+  with_tool(() => {
+    result = run_command("out {option}")
+    expect result.exit_code == 2 and result.stdout == ""
+  })
+}
+
+test "refuses a size that isn't a small grid" with scenarios {
+  size = each("1x4", "6x2", "3", "3x", "3x4x5", "99999999999999999999x2")
+  with_tool(() => {
+    result = run_command("out --size {size}")
+    expect result.exit_code == 2 and result.stdout == ""
+    expect result.stderr.contains("--size") and result.stderr.contains("each from 2 to 5")
+  })
+}
+
+test "refuses a size that has no sheet of the grade" with scenarios {
+  job = each(lone, pack_for(5))
+  (options, size, grade) = each(("--grade hard", "2x4", "hard"), ("--seed 1", "2x2", "medium"))
+  with_tool(() => {
+    expect run_command("out {options} --size {size} {job.option}") == CommandResult {
+      exit_code: 2,
+      stderr: "fold-pages: no {size} sheet is {grade}; try 3x3 or larger\n",
+    }
+  })
+}
+
+test "refuses a number of guests that isn't from 1 to 100" with scenarios {
+  guests = each("0", "101", "-1", "2.5", "many", "99999999999999999999")
+  with_tool(() => {
+    result = run_command("party --guests {guests} --seed 1")
+    expect result.exit_code == 2 and result.stdout == "" and result.stderr.contains("guests")
   })
 }
 
@@ -464,5 +429,50 @@ test "refuses a title that's blank, too long or can't be shown, and writes nothi
     result = run_command("party --seed 1 {job.option} {shlex.join(["--title", title])}")
     expect result.exit_code == 2 and result.stdout == "" and result.stderr.contains("--title")
     expect read_file("party/{job.names(usual_stem)[0]}") is none
+  })
+}
+
+// ---- Trouble with saving or printing ----
+
+test "says when there's nowhere to save" with scenarios {
+  with_tool(() => {
+    expect run_command("taken --grade easy")
+      == CommandResult { exit_code: 1, stderr: "fold-pages: \"taken\": it isn't a folder\n" }
+  })
+}
+
+test "a full disk ends the run with 1, and no page is said to be saved" with scenarios {
+  with_tool(() => {
+    scenarios.set_disk_fault(:full)
+    result = run_command("party --grade easy")
+    expect result.exit_code == 1 and result.stdout == ""
+  })
+}
+
+test "a run that can't save a file prints nothing, and the files before it stay" with scenarios {
+  job = each(lone, pack_for(2))
+  names = job.names(usual_stem)
+  blocked = each(0..names.size)
+  file = "party/{names[blocked]}"
+  with_tool(() => {
+    write_file("{file}/notes", "a folder has the file's name")
+    expect run_command("party --seed 1 {job.option}")
+      == CommandResult { exit_code: 1, stderr: "fold-pages: \"{file}\": it's a folder\n" }
+
+    expect run_command("whole --seed 1 {job.option}").exit_code == 0
+    expect_same_files(names[..blocked], "party", "whole")
+  })
+}
+
+test "every file is saved even if nobody reads the names" with scenarios {
+  job = each(lone, pack_for(2))
+  with_tool(() => {
+    command = start_command("party --seed 1 {job.option}")
+    command.close_output()
+    expect command.wait_for_exit(10s) == 141
+
+    printed = run_command("read --seed 1 {job.option}").stdout.lines()
+    expect printed.count(line => not line.contains(": seed ")) == job.endings.size
+    expect_same_files(job.names(usual_stem), "party", "read")
   })
 }
